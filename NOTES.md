@@ -1,0 +1,15 @@
+# Notes
+
+## Open questions
+- Should damage inside a tile be noticed? SPEC.md only asks that the length and the header add up. A checksum would make opening a map read all of it, so there is none, and a flipped bit changes the colours of one tile.
+
+## Rules that must always hold
+1. A pixel that I read alone is the same as that pixel in a full decode, even in a partial tile at an edge.
+2. Refitting never leaves a tile with more error than its first guess, measured on the rounded colours that I get back.
+3. Data whose length or header doesn't add up is refused, and no data can crash the reader.
+4. A map's stored size depends only on its width and height.
+5. Sampling allocates nothing.
+6. The globe has no visible seam, and one pole never bleeds into the other.
+
+## Other rules
+- A tile's error is the sum of the squared differences in red, green and blue, weighted equally, over the pixels that are inside the image.
