@@ -1,0 +1,64 @@
+// A stored map is a header, and then its tiles, row by row from the top left:
+//
+//   7 bytes  "tiletex"
+//   1 byte   the format's version, which is 1
+//   4 bytes  the width in pixels, which is at least 1
+//   4 bytes  the height, likewise
+//   8 bytes  for each tile, whether it's whole or hangs over the right or bottom edge
+//
+// Numbers and tiles are little-endian. The header is as long as two tiles, so that in an aligned
+// buffer no tile crosses a cache line.
+
+must not panic
+
+import ./image { Side }
+import ./tile { tile_bytes, tile_side }
+
+pub const header_bytes = 16
+const magic = "tiletex"
+const version: u8 = 1
+
+pub data Header { width: Side, height: Side }
+
+pub type Malformed =
+  | short_header
+  | wrong_magic
+  | unknown_version(u8)
+  | no_pixels
+  | missing_tiles
+  | trailing_bytes
+
+pub Malformed is Shown {
+  fn text(self) -> Text {
+    match self {
+      :short_header => "the data is too short to hold a header"
+      :wrong_magic => "the data isn't a tiletex map"
+      :unknown_version(found) => "the map has version {found}, and only {version} is known"
+      :no_pixels => "the map's width or height is 0"
+      :missing_tiles => "the data is too short for the map's width and height"
+      :trailing_bytes => "there's more data after the map's last tile"
+    }
+  }
+}
+
+// How many tiles it takes to cover a side.
+pub fn tiles_along(side: Side) -> Int { (side + tile_side - 1) / tile_side }
+
+pub fn Header.tile_count(self) -> Int { tiles_along(@width) * tiles_along(@height) }
+
+// Reads a stored map's header, and checks it against the length of the whole map.
+pub fn Header.read(stored: [u8]) -> Header fails Malformed {
+  if stored.size < header_bytes { fail :short_header }
+  if not stored.starts_with(magic) { fail :wrong_magic }
+  if stored[7] != version { fail :unknown_version(stored[7]) }
+
+  width = Side.of(stored.load_le32(8)) else fail :no_pixels
+  height = Side.of(stored.load_le32(12)) else fail :no_pixels
+  header = Header { width, height }
+
+  // This divides first, since the largest header asks for more bytes than an Int can count.
+  room = stored.size - header_bytes
+  if header.tile_count() > room / tile_bytes { fail :missing_tiles }
+  if header.tile_count() * tile_bytes < room { fail :trailing_bytes }
+  header
+}

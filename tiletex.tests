@@ -1,0 +1,100 @@
+import random
+
+const red = Colour(255, 0, 0)
+const green = Colour(0, 255, 0)
+const blue = Colour(0, 0, 255)
+const white = Colour(255, 255, 255)
+
+type SmallSide = Int where 1 <= it <= 13
+
+fn stored_map(width: Int, height: Int, words: [u64]) -> List<u8> {
+  var stored = copy "tiletex".bytes
+  stored.push(1)
+  stored.put_le32(u32(width))
+  stored.put_le32(u32(height))
+  for word in words { stored.put_le64(word) }
+  stored
+}
+
+// A map of 5 by 5 pixels, whose four tiles are red, green, blue and white.
+fn four_tiles() -> List<u8> { stored_map(5, 5, [0xf800, 0x07e0, 0x001f, 0xffff]) }
+
+// Its tiles are random bits, including ones that no encoder would write.
+fn random_map(width: Side, height: Side, seed: u32) -> List<u8> {
+  var rng = random.new(seed), stored = stored_map(width, height, [])
+  for _ in 0..8 * width.ceil_div(4) * height.ceil_div(4) { stored.push(u8(rng.below(256))) }
+  stored
+}
+
+// Reads a pixel a bit at a time, from the format's description alone.
+fn plain_pixel(stored: [u8], width: Int, x: Int, y: Int) -> Colour {
+  first_bit = 128 + 64 * (y / 4 * width.ceil_div(4) + x / 4)
+  index = bits_at(stored, first_bit + 32 + 8 * (y % 4) + 2 * (x % 4), 2)
+  channels = [(11, 5), (5, 6), (0, 5)].map(((offset, depth)) => {
+    start = repeat_bits(bits_at(stored, first_bit + offset, depth), depth)
+    end = repeat_bits(bits_at(stored, first_bit + 16 + offset, depth), depth)
+    u8((start + (end - start) * F64(index) / 3.0).round().to_int() else panic("not finite"))
+  })
+
+  Colour(channels[0], channels[1], channels[2])
+}
+
+fn bits_at(stored: [u8], first: Int, count: Int) -> Int {
+  var number = 0
+  for bit in reverse first..first + count {
+    number = 2 * number + Int((stored[bit / 8] >> (bit % 8)) & 1)
+  }
+
+  number
+}
+
+fn repeat_bits(level: Int, depth: Int) -> F64 { F64(((level << depth) | level) >> (2 * depth - 8)) }
+
+test "tiles are stored row by row, with partial ones at the edges" {
+  stored = four_tiles()
+  texture = open(stored)
+  expect texture.width == 5 and texture.height == 5
+  expect texture.pixel(3, 3) == red and texture.pixel(4, 3) == green
+  expect texture.pixel(3, 4) == blue and texture.pixel(4, 4) == white
+}
+
+test "a pixel is what the format says" (width: SmallSide, height: SmallSide, seed: u32) {
+  stored = random_map(width, height, seed)
+  texture = open(stored)
+  for y in 0..height {
+    for x in 0..width {
+      expect texture.pixel(x, y) == plain_pixel(stored, width, x, y)
+    }
+  }
+}
+
+test "data that's cut short anywhere, or runs on, is refused" {
+  stored = four_tiles()
+  for size in 0..16 { expect open(stored[..size]) fails :short_header }
+  for size in 16..stored.size { expect open(stored[..size]) fails :missing_tiles }
+  for extra in 1..=8 {
+    expect open(stored + List.filled(extra, u8(0))) fails :trailing_bytes
+  }
+}
+
+test "a wrong magic word or version is refused" {
+  at = each(0..8)
+  var stored = four_tiles()
+  stored[at] = 2
+  if at < 7 {
+    expect open(stored) fails :wrong_magic
+  } else {
+    expect open(stored) fails :unknown_version(2)
+  }
+}
+
+test "a size that doesn't match the tiles is refused" {
+  expect open(stored_map(0, 4, [])) fails :no_pixels
+  expect open(stored_map(4, 0, [])) fails :no_pixels
+  expect open(stored_map(5, 4, [0])) fails :missing_tiles
+  expect open(stored_map(4, 4, [0, 0])) fails :trailing_bytes
+
+  // These would overflow a count of bytes in 32 bits, and in 64.
+  expect open(stored_map(1 << 18, 1 << 18, [])) fails :missing_tiles
+  expect open(stored_map(0xffff_ffff, 0xffff_ffff, [])) fails :missing_tiles
+}
