@@ -10,6 +10,7 @@ import ./codec/image
 import ./codec/tile { Tile, tile_bytes, tile_side }
 
 pub type Colour = image.Colour
+pub type Image = image.Image
 pub type Side = image.Side
 pub type Malformed = header.Malformed
 
@@ -44,6 +45,32 @@ pub inline fn Texture.pixel(self, x: Int, y: Int) -> Colour {
   claim never allocates
 
   @tile_at(x / tile_side, y / tile_side).colour(y % tile_side * tile_side + x % tile_side)
+}
+
+// Decodes the whole map, into six times the memory. Each tile's four colours are blended just once.
+pub fn Texture.decode(self) -> Image {
+  claim result.width == @width and result.height == @height
+  tested claim every y in 0..@height {
+    every x in 0..@width { result.pixel(x, y) == @pixel(x, y) }
+  }
+
+  var pixels = List.filled(@width * @height, image.black)
+  for row in 0..tiles_along(@height) {
+    top = row * tile_side
+    for column in 0..tiles_along(@width) {
+      left = column * tile_side
+      stored = @tile_at(column, row)
+      palette = stored.endpoints.palette()
+      for down in 0..min(tile_side, @height - top) {
+        for across in 0..min(tile_side, @width - left) {
+          index = stored.index(down * tile_side + across)
+          pixels[(top + down) * @width + left + across] = palette[index]
+        }
+      }
+    }
+  }
+
+  Image { width: @width, height: @height, pixels }
 }
 
 inline fn Texture.tile_at(self, column: Int, row: Int) -> Tile {

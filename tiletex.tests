@@ -98,3 +98,18 @@ test "a size that doesn't match the tiles is refused" {
   expect open(stored_map(1 << 18, 1 << 18, [])) fails :missing_tiles
   expect open(stored_map(0xffff_ffff, 0xffff_ffff, [])) fails :missing_tiles
 }
+
+test "a pixel read alone equals that pixel in a full decode, at every shape of edge" {
+  width = each(1..=9)
+  height = each(1..=9)
+  stored = random_map(width, height, u32(10 * width + height))
+  texture = open(stored)
+  decoded = texture.decode()
+  expect decoded == Image.filled_by(width, height, (x, y) => texture.pixel(x, y))
+  expect decoded == Image.filled_by(width, height, (x, y) => plain_pixel(stored, width, x, y))
+}
+
+test "a decoded image goes row by row" {
+  stored = stored_map(2, 2, [0x0000_0c0f_001f_f800])
+  expect open(stored).decode().pixels == [blue, blue, red, blue]
+}
