@@ -113,3 +113,69 @@ test "a decoded image goes row by row" {
   stored = stored_map(2, 2, [0x0000_0c0f_001f_f800])
   expect open(stored).decode().pixels == [blue, blue, red, blue]
 }
+
+test "a sample at a pixel's centre is that pixel" (
+  width: SmallSide,
+  height: SmallSide,
+  turns: i8,
+  seed: u32,
+) {
+  stored = random_map(width, height, seed)
+  texture = open(stored)
+  decoded = texture.decode()
+  for y in 0..height {
+    for x in 0..width {
+      u = F64(turns) + (F64(x) + 0.5) / F64(width)
+      v = (F64(y) + 0.5) / F64(height)
+      expect texture.nearest(u, v) == decoded.pixel(x, y)
+      expect texture.bilinear(u, v) == decoded.pixel(x, y)
+    }
+  }
+}
+
+// Filters a decoded image in floats, at a point that's measured in pixels from the first centre.
+fn plain_bilinear(decoded: Image, x: F64, y: F64) -> Colour {
+  var sums = [0.0; 3]
+  for row in [y.floor(), y.floor() + 1.0] {
+    for column in [x.floor(), x.floor() + 1.0] {
+      share = (1.0 - (x - column).abs()) * (1.0 - (y - row).abs())
+      wrapped = column.to_int_clamped().floor_mod(decoded.width)
+      colour = decoded.pixel(wrapped, row.to_int_clamped(0, decoded.height - 1))
+      for i, value in [colour.red, colour.green, colour.blue] { sums[i] += share * F64(value) }
+    }
+  }
+
+  channels = sums.map(sum => u8(sum.round().to_int_clamped()))
+  Colour(channels[0], channels[1], channels[2])
+}
+
+// The points are whole 256ths of a pixel, where the floats are exact, on the map and all around it.
+test "bilinear agrees with filtering a full decode" (
+  width: SmallSide,
+  height: SmallSide,
+  seed: u32,
+) {
+  stored = random_map(width, height, seed)
+  texture = open(stored)
+  decoded = texture.decode()
+  var rng = random.new(seed)
+  for _ in 0..100 {
+    x = F64(rng.below(768 * width)) / 256.0 - F64(width)
+    y = F64(rng.below(256 * (height + 4))) / 256.0 - 2.0
+    sampled = texture.bilinear((x + 0.5) / F64(width), (y + 0.5) / F64(height))
+    expect sampled == plain_bilinear(decoded, x, y)
+  }
+}
+
+test "the seam mixes the map's two edges, and not a partial tile's unused pixels" {
+  // The second tile has one pixel in the map, which is blue. Its unused ones are white.
+  stored = stored_map(5, 1, [0xf800, 0xffff_fffc_ffff_001f])
+  expect open(stored).bilinear(each(0.0, 1.0), each(0.0, 0.5, 1.0)) == Colour(128, 0, 128)
+}
+
+test "a map of one colour is that colour at every point" (u: F64, v: F64) {
+  if not (u.is_finite() and v.is_finite()) { return }
+  stored = stored_map(3, 2, [0xffff])
+  texture = open(stored)
+  expect texture.nearest(u, v) == white and texture.bilinear(u, v) == white
+}

@@ -1,0 +1,62 @@
+// Finds the pixels at a point of a globe's map.
+//
+// u goes from 0 at the left edge to 1 at the right, and wraps, since those edges are the same
+// meridian. v goes from 0 at the top edge to 1 at the bottom, and is clamped, since those are
+// different poles. A pixel's centre is half a pixel in from its edges.
+
+must not panic
+
+import ./image { Side }
+
+// Filtering places a point to the nearest 256th of a pixel.
+pub const weight_bits = 8
+pub const full_weight = 1 << weight_bits
+const half_pixel = full_weight / 2
+
+pub type Weight = Int where 0 <= it < full_weight
+
+// The two columns or rows whose centres lie on either side of a point, and the second one's share.
+pub data Neighbours { first: Int, second: Int, weight: Weight }
+
+pub inline fn column_at(u: F64, width: Side) -> Int {
+  claim 0 <= result < width
+
+  // Just left of the seam, the fraction can round up to 1, which is still the last column.
+  (fraction(u) * F64(width)).to_int_clamped(0, width - 1)
+}
+
+pub inline fn row_at(v: F64, height: Side) -> Int {
+  claim 0 <= result < height
+
+  (v * F64(height)).to_int_clamped(0, height - 1)
+}
+
+pub inline fn columns_around(u: F64, width: Side) -> Neighbours {
+  // The first column follows the last, just as any other follows the one before it.
+  claim 0 <= result.first < width and result.second == (result.first + 1) % width
+
+  Neighbours { first, second, weight } = centres_around(fraction(u), width)
+  Neighbours {
+    first: if first < 0 { width - 1 } else { first },
+    second: if second == width { 0 } else { second },
+    weight,
+  }
+}
+
+pub inline fn rows_around(v: F64, height: Side) -> Neighbours {
+  // Only rows that touch are mixed, so the map doesn't wrap from one pole to the other.
+  claim 0 <= result.first <= result.second < height and result.second - result.first <= 1
+
+  Neighbours { first, second, weight } = centres_around(v, height)
+  Neighbours { first: max(first, 0), second: min(second, height - 1), weight }
+}
+
+// Within half a pixel of an edge, one of the two lies outside the map.
+inline fn centres_around(position: F64, side: Side) -> Neighbours {
+  length = side * full_weight
+  from_first_centre = (position * F64(length) + 0.5).to_int_clamped(0, length) - half_pixel
+  first = from_first_centre >> weight_bits
+  Neighbours { first, second: first + 1, weight: from_first_centre & (full_weight - 1) }
+}
+
+inline fn fraction(u: F64) -> F64 { u - u.floor() }

@@ -1,0 +1,29 @@
+test column_at {
+  0.0, 10     => 0
+  0.99, 10    => 9
+  1.0, 10     => 0
+  -0.05, 10   => 9
+  -1e-300, 10 => 9
+  7.25, 10    => 2
+  1e300, 10   => 0
+}
+
+test row_at {
+  -1e300, 10 => 0
+  0.0, 10    => 0
+  0.25, 10   => 2
+  1.0, 10    => 9
+  1e308, 10  => 9
+}
+
+test "the seam lies halfway between the last column and the first" {
+  u = each(0.0, 1.0, -3.0, -1e-300)
+  width = each(1, 10, 0xffff_ffff)
+  expect columns_around(u, width) == Neighbours { first: width - 1, second: 0, weight: 128 }
+}
+
+test "at a pole and beyond it, there's only that pole's row" {
+  beyond = each(0.0, 0.3, 1e308)
+  expect rows_around(-beyond, 10) is Neighbours { first: 0, second: 0, .. }
+  expect rows_around(1.0 + beyond, 10) is Neighbours { first: 9, second: 9, .. }
+}
