@@ -6,6 +6,8 @@ pub module
 must not panic
 
 import ./codec/address { Weight, full_weight, weight_bits }
+import ./codec/block { Block }
+import ./codec/guess { first_guess }
 import ./codec/header { Header, header_bytes, tiles_along }
 import ./codec/image
 import ./codec/tile { Tile, tile_bytes, tile_side }
@@ -14,6 +16,38 @@ pub type Colour = image.Colour
 pub type Image = image.Image
 pub type Side = image.Side
 pub type Malformed = header.Malformed
+
+// Compresses an image, on all cores. The same image always gives the same bytes.
+pub fn encode(source: Image) -> List<u8> {
+  claim result.size == 16 + 8 * source.width.ceil_div(4) * source.height.ceil_div(4)
+
+  encode_by(source.width, source.height, (x, y) => source.pixel(x, y))
+}
+
+// Like `encode`, for a map that's never held uncompressed. It asks for each pixel once, by its x
+// and y, from any thread.
+pub fn encode_by(width: Side, height: Side, colour_at: pure fn(Int, Int) -> Colour) -> List<u8> {
+  require width * height <= image.max_pixels
+  claim result.size == 16 + 8 * width.ceil_div(4) * height.ceil_div(4)
+
+  head = Header { width, height }
+  var stored = List.filled(header_bytes + head.tile_count() * tile_bytes, u8(0))
+  head.write(edit stored)
+
+  row_bytes = tiles_along(width) * tile_bytes
+  stored[header_bytes..].parallel_chunks(row_bytes, (offset, edit row) => {
+    top = offset / row_bytes * tile_side
+    for column in 0..row.size / tile_bytes {
+      left = column * tile_side
+      columns = min(tile_side, width - left)
+      rows = min(tile_side, height - top)
+      pixels = Block(columns, rows, (across, down) => colour_at(left + across, top + down))
+      row.store_le64(column * tile_bytes, pixels.choose_indices(first_guess(pixels)).tile.word())
+    }
+  })
+
+  stored
+}
 
 // A checked view of a stored map. It borrows the bytes, and holds no memory of its own.
 pub type Texture { pub readonly width: Side, pub readonly height: Side, tiles: [u8] }

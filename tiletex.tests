@@ -179,3 +179,54 @@ test "a map of one colour is that colour at every point" (u: F64, v: F64) {
   texture = open(stored)
   expect texture.nearest(u, v) == white and texture.bilinear(u, v) == white
 }
+
+fn random_image(width: Side, height: Side, seed: u32) -> Image {
+  var rng = random.new(seed)
+  Image.filled_by(
+    width,
+    height,
+    (_, _) => Colour(u8(rng.below(256)), u8(rng.below(256)), u8(rng.below(256))),
+  )
+}
+
+fn round_trip(source: Image) -> Image {
+  stored = encode(source)
+  open(stored).decode()
+}
+
+test "an encoded map, worked by hand" {
+  source = Image { width: 5, height: 1, pixels: [blue, red, Colour(85, 0, 170), blue, green] }
+  expect encode(source) == stored_map(5, 1, [0x0000_001c_f800_001f, 0x07e0_07e0])
+}
+
+test "an image of two colours that endpoints can hold comes back exactly" (
+  width: SmallSide,
+  height: SmallSide,
+  endpoints: tile.Endpoints,
+  seed: u32,
+) {
+  var rng = random.new(seed)
+  source = Image.filled_by(width, height, (_, _) => endpoints.colour(3 * rng.below(2)))
+  expect round_trip(source) == source
+}
+
+test "a tile is encoded from its own pixels alone" (
+  width: SmallSide,
+  height: SmallSide,
+  seed: u32,
+) {
+  source = random_image(width, height, seed)
+  var words = List<u64>()
+  for top in 0..height by 4 {
+    for left in 0..width by 4 {
+      alone = encode_by(
+        min(4, width - left),
+        min(4, height - top),
+        (x, y) => source.pixel(left + x, top + y),
+      )
+      words.push(alone.load_le64(16))
+    }
+  }
+
+  expect encode(source) == stored_map(width, height, words)
+}

@@ -62,3 +62,12 @@ pub fn Header.read(stored: [u8]) -> Header fails Malformed {
   if header.tile_count() * tile_bytes < room { fail :trailing_bytes }
   header
 }
+
+pub fn Header.write(self, edit stored: [u8]) {
+  require stored.size >= header_bytes
+
+  stored[..7].copy_from(magic)
+  stored[7] = version
+  stored.store_le32(8, u32(@width))
+  stored.store_le32(12, u32(@height))
+}

@@ -16,6 +16,7 @@ pub const tile_bytes = 8
 
 // A pixel's position in its tile, counted row by row.
 pub type Slot = Int where 0 <= it < tile_pixels
+pub type PixelCount = Int where 0 <= it <= tile_pixels
 pub type BlendIndex = Int where 0 <= it <= 3
 
 // How many bits an endpoint has for one channel, and the number that they hold.
