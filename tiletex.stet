@@ -7,9 +7,9 @@ must not panic
 
 import ./codec/address { Weight, full_weight, weight_bits }
 import ./codec/block { Block }
-import ./codec/guess { first_guess }
 import ./codec/header { Header, header_bytes, tiles_along }
 import ./codec/image
+import ./codec/refit { fit_tile }
 import ./codec/tile { Tile, tile_bytes, tile_side }
 
 pub type Colour = image.Colour
@@ -42,7 +42,7 @@ pub fn encode_by(width: Side, height: Side, colour_at: pure fn(Int, Int) -> Colo
       columns = min(tile_side, width - left)
       rows = min(tile_side, height - top)
       pixels = Block(columns, rows, (across, down) => colour_at(left + across, top + down))
-      row.store_le64(column * tile_bytes, pixels.choose_indices(first_guess(pixels)).tile.word())
+      row.store_le64(column * tile_bytes, fit_tile(pixels).word())
     }
   })
 
