@@ -5,11 +5,12 @@ pub module
 
 must not panic
 
-import ./codec/address { Weight, full_weight, weight_bits }
+import ./codec/address
 import ./codec/block { Block }
 import ./codec/header { Header, header_bytes, tiles_along }
 import ./codec/image
 import ./codec/refit { fit_tile }
+import ./codec/sampler { Texel }
 import ./codec/tile { Tile, tile_bytes, tile_side }
 
 pub type Colour = image.Colour
@@ -79,7 +80,7 @@ pub inline fn Texture.pixel(self, x: Int, y: Int) -> Colour {
   require 0 <= x < @width, 0 <= y < @height
   claim never allocates
 
-  @tile_at(x / tile_side, y / tile_side).colour(y % tile_side * tile_side + x % tile_side)
+  @texel(x, y).colour()
 }
 
 // Returns the pixel that a point lies in. The map spans 0 to 1 from left to right in u, and from
@@ -93,29 +94,20 @@ pub fn Texture.nearest(self, u: F64, v: F64) -> Colour {
 
 // Mixes the four pixels whose centres surround a point, even across the seam. u and v are as for
 // `nearest`.
-pub fn Texture.bilinear(self, u: F64, v: F64) -> Colour {
+pub simd fn Texture.bilinear(self, u: F64, v: F64) -> Colour {
   require u.is_finite(), v.is_finite()
   claim never allocates
 
   columns = address.columns_around(u, @width)
   rows = address.rows_around(v, @height)
-  a = @pixel(columns.first, rows.first)
-  b = @pixel(columns.second, rows.first)
-  c = @pixel(columns.first, rows.second)
-  d = @pixel(columns.second, rows.second)
-  Colour {
-    red: mix([a.red, b.red, c.red, d.red], columns.weight, rows.weight),
-    green: mix([a.green, b.green, c.green, d.green], columns.weight, rows.weight),
-    blue: mix([a.blue, b.blue, c.blue, d.blue], columns.weight, rows.weight),
-  }
-}
+  corners = [
+    @texel(columns.first, rows.first),
+    @texel(columns.second, rows.first),
+    @texel(columns.first, rows.second),
+    @texel(columns.second, rows.second),
+  ]
 
-// Mixes one channel of a square's corners, which go row by row, and rounds only at the end.
-inline fn mix(corners: [u8; 4], across: Weight, down: Weight) -> u8 {
-  upper = Int(corners[0]) * (full_weight - across) + Int(corners[1]) * across
-  lower = Int(corners[2]) * (full_weight - across) + Int(corners[3]) * across
-  total = upper * (full_weight - down) + lower * down
-  u8((total + full_weight * full_weight / 2) >> (2 * weight_bits))
+  sampler.mix(corners, columns.weight, rows.weight)
 }
 
 // Decodes the whole map, into six times the memory. Each tile's four colours are blended just once.
@@ -142,6 +134,14 @@ pub fn Texture.decode(self) -> Image {
   }
 
   Image { width: @width, height: @height, pixels }
+}
+
+inline fn Texture.texel(self, x: Int, y: Int) -> Texel {
+  require 0 <= x < @width, 0 <= y < @height
+
+  // A division by tile_side would spend several instructions on the sign.
+  stored = @tile_at(x >> 2, y >> 2)
+  Texel { endpoints: stored.endpoints, index: stored.index((y & 3) * tile_side + (x & 3)) }
 }
 
 inline fn Texture.tile_at(self, column: Int, row: Int) -> Tile {

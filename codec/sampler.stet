@@ -1,0 +1,86 @@
+// The sampler's arithmetic. It's `Tile.colour` in fewer instructions, which lets the processor wait
+// for the memory of several scattered samples at once.
+
+must not panic
+
+import ./address { Weight, full_weight }
+import ./image { Colour }
+import ./tile { BlendIndex, Endpoints }
+
+// All that's stored for one pixel.
+pub data Texel { endpoints: Endpoints, index: BlendIndex }
+
+// A colour can be spread over a word, with blue at bit 0, green at bit 20 and red at bit 40. One
+// multiplication then scales all three.
+const spread_ones: u64 = 0x00001_00001_00001
+const spread_mask: u64 = 0x000ff_000ff_000ff
+
+pub inline fn Texel.colour(self) -> Colour {
+  claim result == @endpoints.colour(@index)
+
+  sums = spread(@endpoints.start) * u64(3 - @index) + spread(@endpoints.end) * u64(@index)
+
+  // 683 / 2048 is near enough to a third for these sums, and each product fits in its 20 bits.
+  thirds = ((sums + spread_ones) * 683) >> 11
+  Colour(u8.wrap(thirds >> 40), u8.wrap(thirds >> 20), u8.wrap(thirds))
+}
+
+// Each multiplication both moves a level to its channel and repeats its top bits.
+inline fn spread(endpoint: u16) -> u64 {
+  red = u64(endpoint & 0xf800) * (132 << 29)
+  green = u64(endpoint & 0x07e0) * (65 << 15)
+  blue = u64(endpoint & 0x001f) * 132
+  ((red | green | blue) >> 4) & spread_mask
+}
+
+const all_shares = full_weight * full_weight
+
+// Mixes a square's corners, which go row by row, and rounds only at the end. In a `simd fn`, each
+// corner is decoded in a lane of its own.
+pub inline fn mix(corners: [Texel; 4], across: Weight, down: Weight) -> Colour {
+  [a, b, c, d] = corners
+  starts: [u32; 4] = [a.endpoints.start, b.endpoints.start, c.endpoints.start, d.endpoints.start]
+  ends: [u32; 4] = [a.endpoints.end, b.endpoints.end, c.endpoints.end, d.endpoints.end]
+  indices = [u32(a.index), u32(b.index), u32(c.index), u32(d.index)]
+  (left, right) = (u32(full_weight - across), u32(across))
+  (upper, lower) = (u32(full_weight - down), u32(down))
+  shares = [upper * left, upper * right, lower * left, lower * right]
+  Colour {
+    red: mix_channel(shares, k => lane_blend(lane_red(starts[k]), lane_red(ends[k]), indices[k])),
+    green: mix_channel(
+      shares,
+      k => lane_blend(lane_green(starts[k]), lane_green(ends[k]), indices[k]),
+    ),
+    blue: mix_channel(
+      shares,
+      k => lane_blend(lane_blue(starts[k]), lane_blue(ends[k]), indices[k]),
+    ),
+  }
+}
+
+inline fn mix_channel(shares: [u32; 4], value_at: fn(Int) -> u32) -> u8 {
+  require Int(shares[0]) + shares[1] + shares[2] + shares[3] == all_shares
+
+  var parts = [u32(0); 4]
+  for k in 0..4 {
+    invariant every done in 0..k { parts[done] <= 255 * shares[done] }
+
+    parts[k] = shares[k] * value_at(k)
+  }
+
+  var total: u32 = all_shares / 2
+  for k in 0..4 { total += parts[k] }
+  u8(total / all_shares)
+}
+
+// These stay within 32 bits, so that four lanes fit in any processor's vectors.
+inline fn lane_red(endpoint: u32) -> u32 { ((endpoint >> 11) * 33) >> 2 }
+inline fn lane_green(endpoint: u32) -> u32 { (((endpoint >> 5) & 63) * 65) >> 4 }
+inline fn lane_blue(endpoint: u32) -> u32 { ((endpoint & 31) * 33) >> 2 }
+
+inline fn lane_blend(start: u32, end: u32, index: u32) -> u32 {
+  require start <= 255, end <= 255, index <= 3
+  claim result <= 255
+
+  ((start * (3 - index) + end * index + 1) * 683) >> 11
+}
