@@ -11,7 +11,7 @@ pub type Extent = Int where 1 <= it <= tile_side
 pub type Block {
   pub readonly channels: [[u8; tile_pixels]; 3],
   pub readonly is_inside: [Bool; tile_pixels],
-}
+} where is_inside[0]
 
 pub data Fit { tile: Tile, error: Int }
 

@@ -2,8 +2,9 @@
 // It's all done in integers, so every machine gets the same tile.
 
 import ./block { Block }
+import ./flat { flat_endpoints }
 import ./guess { first_guess }
-import ./tile { Depth, Endpoints, Level, Tile, blend, expand, pack_endpoint, tile_pixels }
+import ./tile { Depth, Endpoints, Level, Levels, Tile, blend, expand, tile_pixels }
 
 // This bounds a tile's time. Nearly all tiles stop improving long before it.
 const max_refits = 8
@@ -11,13 +12,15 @@ const max_refits = 8
 // A total for each index: of the pixels that have it, or of one of their channels.
 type Totals = [u16; 4]
 
-// One channel of both endpoints.
-data Levels { start: Level, end: Level }
-
 pub fn fit_tile(pixels: Block) -> Tile {
   tested claim pixels.error(result) <= pixels.error(pixels.choose_indices(first_guess(pixels)).tile)
 
   var best = pixels.choose_indices(first_guess(pixels))
+
+  // A guess whose endpoints round to the same colour gives least squares no line to work on.
+  as_flat = pixels.choose_indices(flat_endpoints(pixels))
+  if as_flat.error < best.error { best = as_flat }
+
   for _ in 0..max_refits {
     endpoints = refit_endpoints(pixels, best.tile)
     if endpoints == best.tile.endpoints { break }
@@ -49,10 +52,7 @@ simd fn refit_endpoints(pixels: Block, current: Tile) -> Endpoints {
   red = refit_channel(counts, split_fields(red_fields), 5) else return current.endpoints
   green = refit_channel(counts, split_fields(green_fields), 6) else return current.endpoints
   blue = refit_channel(counts, split_fields(blue_fields), 5) else return current.endpoints
-  Endpoints {
-    start: pack_endpoint(red.start, green.start, blue.start),
-    end: pack_endpoint(red.end, green.end, blue.end),
-  }
+  Endpoints.of(red, green, blue)
 }
 
 inline fn split_fields(word: u64) -> Totals {

@@ -55,3 +55,14 @@ test "a line that leaves the range of a channel stops at its ends" {
   // Values of 10 and 245 at the middle indices ask for endpoints of -225 and 480.
   expect refit_channel([0, 1, 1, 0], [0, 10, 245, 0], 5) == Levels { start: 0, end: 31 }
 }
+
+test "a tile of any one colour comes back within 1 in each channel" {
+  (columns, rows) = each((4, 4), (1, 1), (3, 2))
+  for value in 0..256 {
+    colour = Colour(u8(value), u8(value * 7 % 256), u8(255 - value))
+    back = fit_tile(Block(columns, rows, (_, _) => colour)).colour(0)
+    for (a, b) in [(colour.red, back.red), (colour.green, back.green), (colour.blue, back.blue)] {
+      expect (Int(a) - b).abs() <= 1
+    }
+  }
+}

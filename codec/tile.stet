@@ -23,6 +23,9 @@ pub type BlendIndex = Int where 0 <= it <= 3
 pub type Depth = Int where 5 <= it <= 6
 pub type Level = Int where 0 <= it < 64
 
+// One channel of both endpoints.
+pub data Levels { start: Level, end: Level }
+
 pub data Endpoints { start: u16, end: u16 }
 pub data Tile { endpoints: Endpoints, indices: u32 }
 
@@ -37,6 +40,15 @@ pub fn pack_endpoint(red: Level, green: Level, blue: Level) -> u16 {
   require red < 32, blue < 32
 
   u16((red << 11) | (green << 5) | blue)
+}
+
+pub inline fn Endpoints.of(red: Levels, green: Levels, blue: Levels) -> Endpoints {
+  require max(red.start, red.end) < 32, max(blue.start, blue.end) < 32
+
+  Endpoints {
+    start: pack_endpoint(red.start, green.start, blue.start),
+    end: pack_endpoint(red.end, green.end, blue.end),
+  }
 }
 
 inline fn endpoint_colour(endpoint: u16) -> Colour {
