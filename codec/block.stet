@@ -37,9 +37,15 @@ pub inline fn Block.colour(self, slot: Slot) -> Colour {
 
 // A tile's error is measured on the very colours that a reader gets from it.
 pub spec fn Block.error(self, stored: Tile) -> Int {
-  range_list(0, tile_pixels).sum(slot => {
-    if @is_inside[slot] { squared_error(@colour(slot), stored.colour(slot)) } else { 0 }
-  })
+  range_list(0, tile_pixels).sum(slot => @pixel_error(stored, slot))
+}
+
+spec fn Block.pixel_error(self, stored: Tile, slot: Int) -> Int {
+  if 0 <= slot < tile_pixels and @is_inside[slot] {
+    squared_error(@colour(slot), stored.colour(slot))
+  } else {
+    0
+  }
 }
 
 spec fn squared_error(a: Colour, b: Colour) -> Int {
@@ -51,25 +57,51 @@ spec fn square(n: Int) -> Int { n * n }
 // Gives each pixel the nearest of the endpoints' four colours, or the lowest index in a tie. A slot
 // outside the image gets index 0.
 pub simd fn Block.choose_indices(self, endpoints: Endpoints) -> Fit {
-  tested claim result.error == @error(result.tile)
+  claim result.error == @error(result.tile)
 
-  // A score is a distance with its index in the low two bits, so one minimum finds both.
-  var scores = [i32.max_value(); tile_pixels]
   palette = endpoints.palette()
-  for index in 0..4 {
-    for slot in 0..tile_pixels {
-      scores[slot] = min(scores[slot], distance(@colour(slot), palette[index]) * 4 + i32(index))
-    }
-  }
-
-  var indices: u32 = 0, error: u32 = 0
+  var scores = [u32(0); tile_pixels]
   for slot in 0..tile_pixels {
-    score = if @is_inside[slot] { u32(scores[slot]) } else { 0 }
-    indices |= (score & 3) << (2 * slot)
-    error += score >> 2
+    invariant every done in 0..slot { @is_true_score(done, palette, scores[done]) }
+
+    score = best_score(@colour(slot), palette)
+    scores[slot] = if @is_inside[slot] { score } else { 0 }
   }
 
-  Fit { tile: Tile { endpoints, indices }, error }
+  chosen = Tile { endpoints, indices: pack_indices(scores) }
+  prove every slot in 0..tile_pixels { chosen.colour(slot) == palette[scores[slot] & 3] }
+  prove every slot in 0..tile_pixels { @pixel_error(chosen, slot) == scores[slot] >> 2 }
+
+  var error: u32 = 0
+  for slot in 0..tile_pixels {
+    invariant error == range_list(0, slot).sum(done => @pixel_error(chosen, done))
+
+    error += scores[slot] >> 2
+  }
+
+  Fit { tile: chosen, error }
+}
+
+// A score is a distance with its index in the low two bits, so one minimum finds both.
+inline fn best_score(colour: Colour, palette: [Colour; 4]) -> u32 {
+  claim result >> 2 == squared_error(colour, palette[result & 3]) and result < 1 << 20
+
+  near_start = min(distance(colour, palette[0]) * 4, distance(colour, palette[1]) * 4 + 1)
+  near_end = min(distance(colour, palette[2]) * 4 + 2, distance(colour, palette[3]) * 4 + 3)
+  u32(min(near_start, near_end))
+}
+
+spec fn Block.is_true_score(self, slot: Slot, palette: [Colour; 4], score: u32) -> Bool {
+  if not @is_inside[slot] { return score == 0 }
+  score < 1 << 20 and score >> 2 == squared_error(@colour(slot), palette[score & 3])
+}
+
+inline fn pack_indices(scores: [u32; tile_pixels]) -> u32 {
+  claim every slot in 0..16 { (result >> (2 * slot)) & 3 == scores[slot] & 3 } by bits
+
+  var indices: u32 = 0
+  for slot in 0..tile_pixels { indices |= (scores[slot] & 3) << (2 * slot) }
+  indices
 }
 
 inline fn distance(a: Colour, b: Colour) -> i32 {

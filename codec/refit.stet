@@ -13,7 +13,7 @@ const max_refits = 8
 type Totals = [u16; 4]
 
 pub fn fit_tile(pixels: Block) -> Tile {
-  tested claim pixels.error(result) <= pixels.error(pixels.choose_indices(first_guess(pixels)).tile)
+  claim pixels.error(result) <= pixels.error(pixels.choose_indices(first_guess(pixels)).tile)
 
   var best = pixels.choose_indices(first_guess(pixels))
 
