@@ -3,8 +3,6 @@
 
 pub module
 
-must not panic
-
 import ./codec/address
 import ./codec/block { Block }
 import ./codec/header { Header, header_bytes, tiles_along }
@@ -21,6 +19,7 @@ pub type Malformed = header.Malformed
 // Compresses an image, on all cores. The same image always gives the same bytes.
 pub fn encode(source: Image) -> List<u8> {
   claim result.size == 16 + 8 * source.width.ceil_div(4) * source.height.ceil_div(4)
+  claim never panics
 
   encode_by(source.width, source.height, (x, y) => source.pixel(x, y))
 }
@@ -62,6 +61,7 @@ pub fn open(stored: [u8]) -> Texture fails Malformed {
   }
 
   claim never allocates
+  claim never panics
 
   Header { width, height } = Header.read(stored)
   Texture { width, height, tiles: stored[header_bytes..] }
@@ -79,6 +79,7 @@ spec fn adds_up(stored: [u8]) -> Bool {
 pub inline fn Texture.pixel(self, x: Int, y: Int) -> Colour {
   require 0 <= x < @width, 0 <= y < @height
   claim never allocates
+  claim never panics
 
   @texel(x, y).colour()
 }
@@ -88,6 +89,7 @@ pub inline fn Texture.pixel(self, x: Int, y: Int) -> Colour {
 pub fn Texture.nearest(self, u: F64, v: F64) -> Colour {
   require u.is_finite(), v.is_finite()
   claim never allocates
+  claim never panics
 
   @pixel(address.column_at(u, @width), address.row_at(v, @height))
 }
@@ -97,6 +99,7 @@ pub fn Texture.nearest(self, u: F64, v: F64) -> Colour {
 pub simd fn Texture.bilinear(self, u: F64, v: F64) -> Colour {
   require u.is_finite(), v.is_finite()
   claim never allocates
+  claim never panics
 
   columns = address.columns_around(u, @width)
   rows = address.rows_around(v, @height)
@@ -116,6 +119,8 @@ pub fn Texture.decode(self) -> Image {
   tested claim every y in 0..@height {
     every x in 0..@width { result.pixel(x, y) == @pixel(x, y) }
   }
+
+  claim never panics
 
   var pixels = List.filled(@width * @height, image.black)
   for row in 0..tiles_along(@height) {

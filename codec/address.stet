@@ -4,8 +4,6 @@
 // meridian. v goes from 0 at the top edge to 1 at the bottom, and is clamped, since those are
 // different poles. A pixel's centre is half a pixel in from its edges.
 
-must not panic
-
 import ./image { Side }
 
 // Filtering places a point to the nearest 256th of a pixel.

@@ -9,8 +9,6 @@
 // Numbers and tiles are little-endian. The header is as long as two tiles, so that in an aligned
 // buffer no tile crosses a cache line.
 
-must not panic
-
 import ./image { Side }
 import ./tile { tile_bytes, tile_side }
 

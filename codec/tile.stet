@@ -6,8 +6,6 @@
 //
 // An index says how many thirds of the way from the start to the end its pixel's colour lies.
 
-must not panic
-
 import ./image { Colour }
 
 pub const tile_side = 4
