@@ -78,6 +78,7 @@ spec fn adds_up(stored: [u8]) -> Bool {
 // Returns one pixel, counted from the top left. It reads one tile, and blends one colour.
 pub inline fn Texture.pixel(self, x: Int, y: Int) -> Colour {
   require 0 <= x < @width, 0 <= y < @height
+  claim result == @stored_colour(x, y)
   claim never allocates
   claim never panics
 
@@ -116,7 +117,7 @@ pub simd fn Texture.bilinear(self, u: F64, v: F64) -> Colour {
 // Decodes the whole map, into six times the memory. Each tile's four colours are blended just once.
 pub fn Texture.decode(self) -> Image {
   claim result.width == @width and result.height == @height
-  tested claim every y in 0..@height {
+  claim every y in 0..@height {
     every x in 0..@width { result.pixel(x, y) == @pixel(x, y) }
   }
 
@@ -124,21 +125,62 @@ pub fn Texture.decode(self) -> Image {
 
   var pixels = List.filled(@width * @height, image.black)
   for row in 0..tiles_along(@height) {
-    top = row * tile_side
+    invariant @is_decoded_before(pixels, row, 0, 0)
+
     for column in 0..tiles_along(@width) {
-      left = column * tile_side
-      stored = @tile_at(column, row)
-      palette = stored.endpoints.palette()
-      for down in 0..min(tile_side, @height - top) {
-        for across in 0..min(tile_side, @width - left) {
-          index = stored.index(down * tile_side + across)
-          pixels[(top + down) * @width + left + across] = palette[index]
-        }
-      }
+      invariant @is_decoded_before(pixels, row, column, 0)
+
+      @decode_tile(edit pixels, row, column)
     }
   }
 
   Image { width: @width, height: @height, pixels }
+}
+
+inline fn Texture.decode_tile(self, edit pixels: [Colour], row: Int, column: Int) {
+  require 0 <= row < tiles_along(@height), 0 <= column < tiles_along(@width)
+  require pixels.size == @width * @height
+  proved require @is_decoded_before(pixels, row, column, 0)
+  claim @is_decoded_before(pixels, row, column + 1, 0)
+
+  (left, top) = (column * tile_side, row * tile_side)
+  stored = @tile_at(column, row)
+  palette = stored.endpoints.palette()
+  for down in 0..min(tile_side, @height - top) {
+    invariant @is_decoded_before(pixels, row, column, down * tile_side)
+
+    for across in 0..min(tile_side, @width - left) {
+      invariant @is_decoded_before(pixels, row, column, down * tile_side + across)
+
+      colour = palette[stored.index(down * tile_side + across)]
+      prove colour == @stored_colour(left + across, top + down)
+      pixels[(top + down) * @width + left + across] = colour
+    }
+  }
+}
+
+// Whether the pixels are right in every tile before this one, and in this one's earlier slots.
+spec fn Texture.is_decoded_before(
+  self,
+  pixels: [Colour],
+  row: Int,
+  column: Int,
+  slot: Int,
+) -> Bool {
+  pixels.size == @width * @height and every y in 0..@height {
+    every x in 0..@width {
+      is_earlier_in_row = x / 4 < column or (x / 4 == column and y % 4 * 4 + x % 4 < slot)
+      if y / 4 < row or (y / 4 == row and is_earlier_in_row) {
+        pixels[y * @width + x] == @stored_colour(x, y)
+      }
+    }
+  }
+}
+
+spec fn Texture.stored_colour(self, x: Int, y: Int) -> Colour {
+  require 0 <= x < @width, 0 <= y < @height
+
+  @tile_at(x / 4, y / 4).colour(y % 4 * 4 + x % 4)
 }
 
 inline fn Texture.texel(self, x: Int, y: Int) -> Texel {
