@@ -13,3 +13,8 @@
 
 ## Other rules
 - A tile's error is the sum of the squared differences in red, green and blue, weighted equally, over the pixels that are inside the image.
+- A tile's first guess takes its two pixels that lie furthest apart along its colours' main axis as the endpoints, and gives each pixel the nearest blend. At most eight refits follow.
+- The same image always encodes to the same bytes, whatever the number of cores.
+- A width or a height is from 1 to 2^32 - 1, so there's no empty image.
+- In a partial tile, the indices of the pixels outside the image are written as 0, and ignored when read.
+- Blending and filtering work on the stored 8-bit values, with no gamma correction. `bilinear` places a point to the nearest 256th of a pixel, and rounds once, with halves going up.
