@@ -125,13 +125,7 @@ pub fn Texture.decode(self) -> Image {
 
   var pixels = List.filled(@width * @height, image.black)
   for row in 0..tiles_along(@height) {
-    invariant @is_decoded_before(pixels, row, 0, 0)
-
-    for column in 0..tiles_along(@width) {
-      invariant @is_decoded_before(pixels, row, column, 0)
-
-      @decode_tile(edit pixels, row, column)
-    }
+    for column in 0..tiles_along(@width) { @decode_tile(edit pixels, row, column) }
   }
 
   Image { width: @width, height: @height, pixels }
@@ -147,8 +141,6 @@ inline fn Texture.decode_tile(self, edit pixels: [Colour], row: Int, column: Int
   stored = @tile_at(column, row)
   palette = stored.endpoints.palette()
   for down in 0..min(tile_side, @height - top) {
-    invariant @is_decoded_before(pixels, row, column, down * tile_side)
-
     for across in 0..min(tile_side, @width - left) {
       invariant @is_decoded_before(pixels, row, column, down * tile_side + across)
 

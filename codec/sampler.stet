@@ -66,15 +66,8 @@ inline fn weighted_total(shares: [u32; 4], values: Lanes) -> u32 {
   require Int(shares[0]) + shares[1] + shares[2] + shares[3] == all_shares
   claim result <= 255 * all_shares
 
-  var parts = [u32(0); 4]
-  for k in 0..4 {
-    invariant every done in 0..k { parts[done] <= 255 * shares[done] }
-
-    parts[k] = shares[k] * values[k]
-  }
-
   var total: u32 = 0
-  for k in 0..4 { total += parts[k] }
+  for k in 0..4 { total += shares[k] * values[k] }
   total
 }
 
