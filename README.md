@@ -45,7 +45,7 @@ This invents a planet, and in a few seconds saves it turning on a desk as globe.
 
     stet build examples/bench.stet -o tmp/bench && tmp/bench
 
-For a planet of 4096 by 2048 pixels, which comes back at a PSNR of 39.6 dB, on an x86-64 server:
+For a planet of 4096 by 2048 pixels, which comes back at a PSNR of 39.7 dB, on an x86-64 server:
 
 | Work | Time |
 |-|-|

@@ -74,8 +74,11 @@ fn rough_noise(seed: Int, point: Vec3, layers: Int) -> F32 {
 // Eases between random values at the corners of a lattice of unit cubes.
 fn noise(seed: Int, point: Vec3) -> F32 {
   eased = point.map(part => smoothstep(0, 1, fract(part)))
-  var corner = seed
+  var corner = 0
   for part in [point.z, point.y, point.x] { corner = corner * 4096 + part.floor().to_int_clamped() }
+
+  // `random` ignores the high bits of its argument, so the seed is scattered over the low ones.
+  corner += seed * 2_654_435_761
   mix(face_noise(corner, eased), face_noise(corner + 4096 * 4096, eased), eased.z)
 }
 

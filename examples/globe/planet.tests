@@ -17,3 +17,11 @@ test "the map's left and right edges meet" {
 test "a colour survives being turned into light" (colour: Colour) {
   expect to_colour(to_light(colour)) == colour
 }
+
+test "another seed gives another planet" {
+  seed = u16(each(0, 2, 7, 257, 65_535))
+  expect List
+      .filled_by(20, i => F64(i) / 20.0)
+      .count(u => colour_at(seed, u, 0.45) != colour_at(1, u, 0.45))
+    > 15
+}
