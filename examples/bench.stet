@@ -1,12 +1,20 @@
-// Times the codec on an invented planet of 8 million pixels, and measures what it loses.
+// Times the codec on a globe renderer's work, with an invented planet of 34 million pixels. Name
+// some parts, as in `bench encode decode`, to time only the ones whose titles contain those words.
 
+import math { pi, tau }
 import parallel
-import tiletex { Colour, Image }
+import tiletex { Colour, Image, Texture }
 import ./globe/planet
 
-const width = 4096
-const height = 2048
-const samples = 30_000_000
+const width = 8192
+const height = 4096
+const globe_side = 1000
+const tilt = 0.41
+const frame_count = 120
+const scattered_samples = 100_000_000
+const time_per_part = 2s
+
+data Point { u: F64, v: F64 }
 
 fn main() {
   pixels = parallel.filled_by(width * height, at => {
@@ -14,45 +22,105 @@ fn main() {
   })
 
   source = Image { width, height, pixels }
-  stored = timed("encode {width} by {height}", () => tiletex.encode(source))
-  texture = tiletex.open(stored)
-  decoded = timed("decode", () => texture.decode())
+  stored = tiletex.encode(source)
+  map = tiletex.open(stored)
+  points = globe_points()
+  Console.print("{stored.size.with_commas()} bytes, PSNR {psnr(source, map).to_fixed(2)} dB")
 
-  // The sum is printed so that the compiler can't drop the work.
-  var sum = 0
-  sum += time_samples("pixel", (u, v) => texture.pixel(Int(u) % width, Int(v) % height))
-  sum += time_samples("nearest", (u, v) => texture.nearest(F64(u) / 65_536, F64(v) / 65_536))
-  sum += time_samples("bilinear", (u, v) => texture.bilinear(F64(u) / 65_536, F64(v) / 65_536))
-  Console.print("{stored.size.with_commas()} bytes, PSNR {psnr(source, decoded).to_fixed(2)} dB")
-  Console.print("sum of the samples: {sum}")
+  time("encode an image", () => digest(tiletex.encode(source)))
+  time("encode a function", () => {
+    digest(tiletex.encode_by(width, height, (x, y) => source.pixel(x, y)))
+  })
+
+  time("globe, bilinear", () => draw_frames(points, (u, v) => map.bilinear(u, v)))
+  time("globe, nearest", () => draw_frames(points, (u, v) => map.nearest(u, v)))
+  time("scattered, bilinear", () => scatter((a, b) => map.bilinear(fraction(a), fraction(b))))
+  time("scattered, nearest", () => scatter((a, b) => map.nearest(fraction(a), fraction(b))))
+  time("scattered, pixel", () => scatter((a, b) => map.pixel(Int(a) % width, Int(b) % height)))
+  time("decode", () => spot_check(map.decode().pixels))
 }
 
-fn timed<T>(title: Str, work: fn() -> T) -> T {
-  start = Clock.monotonic()
-  answer = work()
-  Console.print("{title}: {(Clock.monotonic() - start).ms()} ms")
-  answer
+// Repeats the work for some seconds, and prints its median time. Its answer is printed too, so that
+// the compiler can't drop the work, and so that two builds can be compared.
+fn time(title: Str, work: fn() -> Int) {
+  words = Env.args()
+  if not words.is_empty() and not words.any(word => title.contains(word)) { return }
+
+  var times = List<Duration>(), answer = 0
+  began = Clock.monotonic()
+  while times.size < 3 or Clock.monotonic() - began < time_per_part {
+    start = Clock.monotonic()
+    answer = work()
+    times.push(Clock.monotonic() - start)
+  }
+
+  times.sort()
+  ms = (times[times.size / 2].float_seconds() * 1000.0).to_fixed(1)
+  Console.print("{title.pad_end(20)} {ms.pad_start(8)} ms   answer {answer}")
+}
+
+// Where each pixel of a tilted globe lies on the map, before the globe is turned.
+fn globe_points() -> List<Point> {
+  var points = List<Point>()
+  for row in 0..globe_side {
+    for column in 0..globe_side {
+      x = (2.0 * F64(column) + 1.0) / globe_side - 1.0
+      y = 1.0 - (2.0 * F64(row) + 1.0) / globe_side
+      if x * x + y * y >= 1.0 { continue }
+
+      depth = (1.0 - x * x - y * y).sqrt()
+      (east, north) = (x * tilt.cos() - y * tilt.sin(), x * tilt.sin() + y * tilt.cos())
+      points.push(Point { u: east.atan2(depth) / tau, v: north.acos() / pi })
+    }
+  }
+
+  points
+}
+
+fn draw_frames(points: [Point], sample: fn(F64, F64) -> Colour) -> Int {
+  var frame = List.filled(points.size, Colour(0, 0, 0)), sum = 0
+  for number in 0..frame_count {
+    turns = F64(number) / frame_count
+    for at, point in points { frame[at] = sample(point.u + turns, point.v) }
+    sum += spot_check(frame)
+  }
+
+  sum
 }
 
 // The points are scattered over the whole map, which is the worst case for the cache.
-fn time_samples(name: Str, sample: fn(u16, u16) -> Colour) -> Int {
-  timed("{samples.with_commas()} calls of {name}", () => {
-    var state = u64(1), sum = 0
-    for _ in 0..samples {
-      state = state *% 6_364_136_223_846_793_005 +% 1
-      colour = sample(u16(state >> 48), u16.wrap(state >> 32))
-      sum += Int(colour.red) + colour.green + colour.blue
-    }
+fn scatter(sample: fn(u32, u32) -> Colour) -> Int {
+  var state = u64(1), sum = 0
+  for _ in 0..scattered_samples {
+    state = state *% 6_364_136_223_846_793_005 +% 1
+    sum += brightness(sample(u32(state >> 40), u32((state >> 16) & 0xff_ffff)))
+  }
 
-    sum
-  })
+  sum
+}
+
+fn fraction(bits: u32) -> F64 { F64(bits) / F64(1 << 24) }
+
+fn brightness(colour: Colour) -> Int { Int(colour.red) + colour.green + colour.blue }
+
+// These two read only a little of what was made, so that they add little to its time.
+fn spot_check(colours: [Colour]) -> Int {
+  var sum = 0
+  for at in 0..colours.size by 10_007 { sum += brightness(colours[at]) }
+  sum
+}
+
+fn digest(bytes: [u8]) -> Int {
+  var sum = 0
+  for at in 0..bytes.size by 10_007 { sum += bytes[at] }
+  sum
 }
 
 // The peak signal-to-noise ratio, in decibels.
-fn psnr(source: Image, decoded: Image) -> F64 {
+fn psnr(source: Image, map: Texture) -> F64 {
   var error = 0
   for at, a in source.pixels {
-    b = decoded.pixels[at]
+    b = map.pixel(at % width, at / width)
     for difference in [Int(a.red) - b.red, Int(a.green) - b.green, Int(a.blue) - b.blue] {
       error += difference * difference
     }
