@@ -9,6 +9,9 @@ import ./codec/header { Header, header_bytes, tiles_along }
 import ./codec/image
 import ./codec/refit { fit_tile }
 import ./codec/sampler { Texel }
+import ./codec/strip/pixels { Strip }
+import ./codec/strip/refits { fit_strip }
+import ./codec/strip/vectors { lanes, strip_width }
 import ./codec/tile { Tile, tile_bytes, tile_side }
 
 pub type Colour = image.Colour
@@ -37,10 +40,22 @@ pub fn encode_by(width: Side, height: Side, colour_at: pure fn(Int, Int) -> Colo
   row_bytes = tiles_along(width) * tile_bytes
   stored[header_bytes..].parallel_chunks(row_bytes, (offset, edit row) => {
     top = offset / row_bytes * tile_side
-    for column in 0..row.size / tile_bytes {
+    rows = min(tile_side, height - top)
+    strip_count = if rows == tile_side { width / strip_width } else { 0 }
+    if strip_count > 0 {
+      var strip = Strip()
+      for number in 0..strip_count {
+        left = number * strip_width
+        strip.load((across, down) => colour_at(left + across, top + down))
+        edit part = row.chunk(number, lanes * tile_bytes)
+        for lane, word in fit_strip(strip) { part.store_le64(lane * tile_bytes, word) }
+      }
+    }
+
+    // The few tiles at the edges that don't make up a strip are fitted one at a time.
+    for column in strip_count * lanes..row.size / tile_bytes {
       left = column * tile_side
       columns = min(tile_side, width - left)
-      rows = min(tile_side, height - top)
       pixels = Block(columns, rows, (across, down) => colour_at(left + across, top + down))
       row.store_le64(column * tile_bytes, fit_tile(pixels).word())
     }

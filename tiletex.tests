@@ -230,3 +230,21 @@ test "a tile is encoded from its own pixels alone" (
 
   expect encode(source) == stored_map(width, height, words)
 }
+
+// Fits each tile by itself, with no strips.
+fn plain_encode(source: Image) -> List<u8> {
+  var words = List<u64>()
+  for top in 0..source.height by 4 {
+    for left in 0..source.width by 4 {
+      (columns, rows) = (min(4, source.width - left), min(4, source.height - top))
+      words.push(fit_tile(Block(columns, rows, (x, y) => source.pixel(left + x, top + y))).word())
+    }
+  }
+
+  stored_map(source.width, source.height, words)
+}
+
+test "strips are stored where their tiles belong, beside the tiles that are left over" {
+  source = random_image(each(63, 64, 65, 68, 127, 128, 133), each(3, 4, 5, 8, 11), 1)
+  expect encode(source) == plain_encode(source)
+}

@@ -4,8 +4,8 @@
 import ./block { Block }
 import ./tile { Depth, Endpoints, Levels, blend, expand, tile_pixels }
 
-const best_for_5_bits = best_levels(5)
-const best_for_6_bits = best_levels(6)
+pub const best_for_5_bits = best_levels(5)
+pub const best_for_6_bits = best_levels(6)
 
 // Their colour at index 1 is as near as can be to the pixels' mean.
 pub simd fn flat_endpoints(pixels: Block) -> Endpoints {

@@ -7,7 +7,7 @@ import ./guess { first_guess }
 import ./tile { Depth, Endpoints, Level, Levels, Tile, blend, expand, tile_pixels }
 
 // This bounds a tile's time. Nearly all tiles stop improving long before it.
-const max_refits = 8
+pub const max_refits = 8
 
 // A total for each index: of the pixels that have it, or of one of their channels.
 type Totals = [u16; 4]
@@ -36,7 +36,7 @@ pub fn fit_tile(pixels: Block) -> Tile {
 
 // Finds the endpoints that best suit a tile's indices. With those fixed, the channels are separate
 // problems.
-simd fn refit_endpoints(pixels: Block, current: Tile) -> Endpoints {
+pub simd fn refit_endpoints(pixels: Block, current: Tile) -> Endpoints {
   // Each pixel adds to one 16-bit field of a word, so a single pass totals all four indices.
   var count_fields: u64 = 0, red_fields: u64 = 0, green_fields: u64 = 0, blue_fields: u64 = 0
   for slot in 0..tile_pixels {

@@ -1,0 +1,69 @@
+// Colours and endpoints, with one in each lane.
+
+import ./vectors { Lane, Pairs, lanes, pair_sum, set_pairs }
+
+// Red, green or blue.
+pub type Channel = Int where 0 <= it < 3
+pub type Value = i16 where 0 <= it <= 255
+
+// Blue is paired with 0.
+pub data Colours { red_green: Pairs<Value> = [0; 2 * lanes], blue: Pairs<Value> = [0; 2 * lanes] }
+
+// A weight for each channel, laid out as Colours are.
+pub data Axes { red_green: Pairs<i16> = [0; 2 * lanes], blue: Pairs<i16> = [0; 2 * lanes] }
+
+pub type Offset = i32 where -(1 << 24) < it < 1 << 24
+
+pub inline fn Colours.of(value: pure fn(Channel, Lane) -> Value) -> Colours {
+  var made = Colours {}
+  set_pairs(edit made.red_green, lane => value(0, lane), lane => value(1, lane))
+  set_pairs(edit made.blue, lane => value(2, lane), _ => 0)
+  made
+}
+
+pub inline fn Axes.of(weight: pure fn(Channel, Lane) -> i16) -> Axes {
+  var made = Axes {}
+  set_pairs(edit made.red_green, lane => weight(0, lane), lane => weight(1, lane))
+  set_pairs(edit made.blue, lane => weight(2, lane), _ => 0)
+  made
+}
+
+// Adds a colour's dot product with its axis to `from`, which costs nothing more.
+pub inline fn Colours.along(self, lane: Lane, axes: Axes, from: Offset) -> i32 {
+  from
+    + pair_sum(lane, k => i32(@red_green[k]) * i32(axes.red_green[k]))
+    + pair_sum(lane, k => i32(@blue[k]) * i32(axes.blue[k]))
+}
+
+pub inline fn Colours.square(self, lane: Lane) -> i32 {
+  pair_sum(lane, k => i32(@red_green[k]) * i32(@red_green[k]))
+    + pair_sum(lane, k => i32(@blue[k]) * i32(@blue[k]))
+}
+
+pub inline fn top_level(channel: Channel) -> u16 {
+  if channel == 1 { 63 } else { 31 }
+}
+
+// Where a channel's level lies in an endpoint.
+pub inline fn level_shift(channel: Channel) -> Int {
+  if channel == 0 { 11 } else if channel == 1 { 5 } else { 0 }
+}
+
+// `tile.expand`, in 16 bits.
+pub inline fn expand(level: u16, channel: Channel) -> Value {
+  require level <= top_level(channel)
+
+  i16(if channel == 1 { (level * 65) >> 4 } else { (level * 33) >> 2 })
+}
+
+// From one channel's blends at indices 0 and 3, returns the ones at 1 and 2.
+pub inline fn inner_blends(outer: Pairs<Value>) -> Pairs<Value> {
+  var opposite: Pairs<Value> = [0; 2 * lanes], inner: Pairs<Value> = [0; 2 * lanes]
+  set_pairs(edit opposite, lane => outer[2 * lane + 1], lane => outer[2 * lane])
+  for k in 0..2 * lanes {
+    // 21,846 / 65,536 is near enough to a third for these sums.
+    inner[k] = i16((u32(u16(outer[k] + outer[k] + opposite[k] + 1)) * 21_846) >> 16)
+  }
+
+  inner
+}
