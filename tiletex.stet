@@ -9,6 +9,7 @@ import ./codec/header { Header, header_bytes, tiles_along }
 import ./codec/image
 import ./codec/refit { fit_tile }
 import ./codec/sampler { Texel }
+import ./codec/strip/decoding { decode_strip }
 import ./codec/strip/pixels { Strip }
 import ./codec/strip/refits { fit_strip }
 import ./codec/strip/vectors { lanes, strip_width }
@@ -129,56 +130,43 @@ pub simd fn Texture.bilinear(self, u: F64, v: F64) -> Colour {
   sampler.mix(corners, columns.weight, rows.weight)
 }
 
-// Decodes the whole map, into six times the memory. Each tile's four colours are blended just once.
+// Decodes the whole map, on all cores, into six times the memory.
 pub fn Texture.decode(self) -> Image {
   claim result.width == @width and result.height == @height
-  claim every y in 0..@height {
+  tested claim every y in 0..@height {
     every x in 0..@width { result.pixel(x, y) == @pixel(x, y) }
   }
 
   claim never panics
 
   var pixels = List.filled(@width * @height, image.black)
-  for row in 0..tiles_along(@height) {
-    for column in 0..tiles_along(@width) { @decode_tile(edit pixels, row, column) }
-  }
-
+  band_size = tile_side * @width
+  pixels.parallel_chunks(
+    band_size,
+    (offset, edit band) => @decode_band(edit band, offset / band_size),
+  )
   Image { width: @width, height: @height, pixels }
 }
 
-inline fn Texture.decode_tile(self, edit pixels: [Colour], row: Int, column: Int) {
-  require 0 <= row < tiles_along(@height), 0 <= column < tiles_along(@width)
-  require pixels.size == @width * @height
-  proved require @is_decoded_before(pixels, row, column, 0)
-  claim @is_decoded_before(pixels, row, column + 1, 0)
+// A band is the lines of pixels that one row of tiles holds.
+fn Texture.decode_band(self, edit band: [Colour], row: Int) {
+  require 0 <= row < tiles_along(@height),
+    band.size == min(tile_side, @height - row * tile_side) * @width
 
-  (left, top) = (column * tile_side, row * tile_side)
-  stored = @tile_at(column, row)
-  palette = stored.endpoints.palette()
-  for down in 0..min(tile_side, @height - top) {
-    for across in 0..min(tile_side, @width - left) {
-      invariant @is_decoded_before(pixels, row, column, down * tile_side + across)
-
-      colour = palette[stored.index(down * tile_side + across)]
-      prove colour == @stored_colour(left + across, top + down)
-      pixels[(top + down) * @width + left + across] = colour
-    }
+  rows = min(tile_side, @height - row * tile_side)
+  tiles = @tiles.chunk(row, tiles_along(@width) * tile_bytes)
+  strip_count = if rows == tile_side { @width / strip_width } else { 0 }
+  for number in 0..strip_count {
+    decode_strip(tiles.chunk(number, lanes * tile_bytes), edit band[number * strip_width..], @width)
   }
-}
 
-// Whether the pixels are right in every tile before this one, and in this one's earlier slots.
-spec fn Texture.is_decoded_before(
-  self,
-  pixels: [Colour],
-  row: Int,
-  column: Int,
-  slot: Int,
-) -> Bool {
-  pixels.size == @width * @height and every y in 0..@height {
-    every x in 0..@width {
-      is_earlier_in_row = x / 4 < column or (x / 4 == column and y % 4 * 4 + x % 4 < slot)
-      if y / 4 < row or (y / 4 == row and is_earlier_in_row) {
-        pixels[y * @width + x] == @stored_colour(x, y)
+  for column in strip_count * lanes..tiles_along(@width) {
+    left = column * tile_side
+    stored = @tile_at(column, row)
+    palette = stored.endpoints.palette()
+    for down in 0..rows {
+      for across in 0..min(tile_side, @width - left) {
+        band[down * @width + left + across] = palette[stored.index(down * tile_side + across)]
       }
     }
   }

@@ -109,6 +109,15 @@ test "a pixel read alone equals that pixel in a full decode, at every shape of e
   expect decoded == Image.filled_by(width, height, (x, y) => plain_pixel(stored, width, x, y))
 }
 
+test "a full decode is what the format says, in strips and in the tiles that are left over" {
+  (width, height) = (each(63, 64, 65, 68, 127, 128, 133), each(3, 4, 5, 8, 11))
+  stored = random_map(width, height, u32(10 * width + height))
+  texture = open(stored)
+  decoded = texture.decode()
+  expect decoded == Image.filled_by(width, height, (x, y) => texture.pixel(x, y))
+  expect decoded == Image.filled_by(width, height, (x, y) => plain_pixel(stored, width, x, y))
+}
+
 test "a decoded image goes row by row" {
   stored = stored_map(2, 2, [0x0000_0c0f_001f_f800])
   expect open(stored).decode().pixels == [blue, blue, red, blue]

@@ -1,6 +1,6 @@
 // Colours and endpoints, with one in each lane.
 
-import ./vectors { Lane, Pairs, lanes, pair_sum, set_pairs }
+import ./vectors { Lane, Pairs, Row, halves, lanes, pair_sum, set_pairs }
 
 // Red, green or blue.
 pub type Channel = Int where 0 <= it < 3
@@ -54,6 +54,17 @@ pub inline fn expand(level: u16, channel: Channel) -> Value {
   require level <= top_level(channel)
 
   i16(if channel == 1 { (level * 65) >> 4 } else { (level * 33) >> 2 })
+}
+
+// One channel of both endpoints, which are the blends at indices 0 and 3.
+pub inline fn outer_blends(endpoints: Row<u32>, channel: Channel) -> Pairs<Value> {
+  packed = halves(endpoints)
+  var outer: Pairs<Value> = [0; 2 * lanes]
+  for k in 0..2 * lanes {
+    outer[k] = expand((packed[k] >> level_shift(channel)) & top_level(channel), channel)
+  }
+
+  outer
 }
 
 // From one channel's blends at indices 0 and 3, returns the ones at 1 and 2.

@@ -5,7 +5,8 @@ import ../tile { tile_pixels, tile_side }
 import ./colours { Channel, Value, expand, inner_blends, level_shift, top_level }
 import ./pixels { Fits, Strip, Total }
 import ./vectors {
-  Pairs, Plane, Row, joined, lanes, line_sum, pair_sum, plane_sum, set_pairs, strip_width,
+  Pairs, Plane, Row, index_line, joined, lanes, line_sum, pair_sum, plane_sum, set_pairs,
+  strip_width,
 }
 
 type Bit = i8 where 0 <= it <= 1
@@ -55,13 +56,7 @@ pub simd fn refit_endpoints(strip: Strip, current: Fits) -> Row<u32> {
 inline fn index_masks(indices: Row<u32>) -> [Plane<Bit>; 3] {
   var masks: [Plane<Bit>; 3] = [[[0; strip_width]; tile_side]; 3]
   for down in 0..tile_side {
-    var line = [u8(0); strip_width]
-    for lane in 0..lanes {
-      for across in 0..tile_side {
-        line[4 * lane + across] = u8.wrap(indices[lane] >> (8 * down))
-      }
-    }
-
+    line = index_line(indices, down)
     for index in 0..3 {
       for x in 0..strip_width {
         shift = 2 * (x % tile_side)

@@ -4,8 +4,8 @@ import hint
 import cpu/simd512
 import ../image { Colour }
 import ../tile { tile_pixels, tile_side }
-import ./colours { Axes, Colours, Value, expand, inner_blends, level_shift, top_level }
-import ./vectors { Pairs, Plane, Row, halves, lanes, plane_sum, strip_width }
+import ./colours { Axes, Colours, inner_blends, outer_blends }
+import ./vectors { Plane, Row, lanes, plane_sum, strip_width }
 
 pub type Total = i32 where 0 <= it <= 255 * tile_pixels
 
@@ -93,14 +93,7 @@ pub simd fn Strip.choose_indices(self, endpoints: Row<u32>) -> Fits {
 }
 
 inline fn palettes(endpoints: Row<u32>) -> [Colours; 4] {
-  packed = halves(endpoints)
-  var outer: [Pairs<Value>; 3] = [[0; 2 * lanes]; 3]
-  for channel in 0..3 {
-    for k in 0..2 * lanes {
-      outer[channel][k] = expand((packed[k] >> level_shift(channel)) & top_level(channel), channel)
-    }
-  }
-
+  outer = [outer_blends(endpoints, 0), outer_blends(endpoints, 1), outer_blends(endpoints, 2)]
   inner = [inner_blends(outer[0]), inner_blends(outer[1]), inner_blends(outer[2])]
   [
     Colours.of((channel, lane) => outer[channel][2 * lane]),

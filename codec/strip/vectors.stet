@@ -48,6 +48,20 @@ pub inline fn joined(pairs: Pairs<u16>) -> Row<u32> {
   words
 }
 
+// Gives each pixel of a line the byte of its tile's indices that its own two bits are in.
+pub inline fn index_line(indices: Row<u32>, down: Int) -> Line<u8> {
+  require 0 <= down < tile_side
+
+  var line = [u8(0); strip_width]
+  for lane in 0..lanes {
+    for across in 0..tile_side {
+      line[4 * lane + across] = u8.wrap(indices[lane] >> (8 * down))
+    }
+  }
+
+  line
+}
+
 // These add up a term for each of a lane's places in Pairs, in a Line and in a Plane.
 pub inline fn pair_sum(lane: Lane, term: fn(Int) -> i32) -> i32 {
   term(2 * lane) + term(2 * lane + 1)
