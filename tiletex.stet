@@ -7,13 +7,14 @@ import ./codec/address
 import ./codec/block { Block }
 import ./codec/header { Header, header_bytes, tiles_along }
 import ./codec/image
+import ./codec/lookup
 import ./codec/refit { fit_tile }
 import ./codec/sampler { Texel }
 import ./codec/strip/decoding { decode_strip }
 import ./codec/strip/pixels { Strip }
 import ./codec/strip/refits { fit_strip }
 import ./codec/strip/vectors { lanes, strip_width }
-import ./codec/tile { Tile, tile_bytes, tile_side }
+import ./codec/tile { Slot, Tile, tile_bytes, tile_side }
 
 pub type Colour = image.Colour
 pub type Image = image.Image
@@ -94,21 +95,24 @@ spec fn adds_up(stored: [u8]) -> Bool {
 // Returns one pixel, counted from the top left. It reads one tile, and blends one colour.
 pub inline fn Texture.pixel(self, x: Int, y: Int) -> Colour {
   require 0 <= x < @width, 0 <= y < @height
-  claim result == @stored_colour(x, y)
+  tested claim result == @stored_colour(x, y)
   claim never allocates
   claim never panics
 
-  @texel(x, y).colour()
+  at = @tile_offset(x, y)
+  lookup.stored_colour(@tiles[at..at + tile_bytes], slot_of(x, y))
 }
 
 // Returns the pixel that a point lies in. The map spans 0 to 1 from left to right in u, and from
 // top to bottom in v. Beyond that, u wraps around the globe, and v stops at the pole.
-pub fn Texture.nearest(self, u: F64, v: F64) -> Colour {
+pub inline fn Texture.nearest(self, u: F64, v: F64) -> Colour {
   require u.is_finite(), v.is_finite()
   claim never allocates
   claim never panics
 
-  @pixel(address.column_at(u, @width), address.row_at(v, @height))
+  (x, y) = (address.column_at(u, @width), address.row_at(v, @height))
+  @prefetch_below(x, y)
+  @pixel(x, y)
 }
 
 // Mixes the four pixels whose centres surround a point, even across the seam. u and v are as for
@@ -185,6 +189,22 @@ inline fn Texture.texel(self, x: Int, y: Int) -> Texel {
   stored = @tile_at(x >> 2, y >> 2)
   Texel { endpoints: stored.endpoints, index: stored.index((y & 3) * tile_side + (x & 3)) }
 }
+
+// A renderer usually works down the map, so it soon needs the tiles a few rows below this pixel.
+inline fn Texture.prefetch_below(self, x: Int, y: Int) {
+  require 0 <= x < @width, 0 <= y < @height
+
+  @tiles.prefetch(@tile_offset(x, y) + 3 * tiles_along(@width) * tile_bytes)
+}
+
+// Where a pixel's tile is. A division by tile_side would spend several instructions on the sign.
+inline fn Texture.tile_offset(self, x: Int, y: Int) -> Int {
+  require 0 <= x < @width, 0 <= y < @height
+
+  ((y >> 2) * tiles_along(@width) + (x >> 2)) * tile_bytes
+}
+
+inline fn slot_of(x: Int, y: Int) -> Slot { (y & 3) * tile_side + (x & 3) }
 
 inline fn Texture.tile_at(self, column: Int, row: Int) -> Tile {
   require 0 <= column < tiles_along(@width), 0 <= row < tiles_along(@height)

@@ -4,6 +4,7 @@
 // meridian. v goes from 0 at the top edge to 1 at the bottom, and is clamped, since those are
 // different poles. A pixel's centre is half a pixel in from its edges.
 
+import hint
 import ./image { Side }
 
 // Filtering places a point to the nearest 256th of a pixel.
@@ -20,13 +21,27 @@ pub inline fn column_at(u: F64, width: Side) -> Int {
   claim 0 <= result < width
 
   // Just left of the seam, the fraction can round up to 1, which is still the last column.
-  (fraction(u) * F64(width)).to_int_clamped(0, width - 1)
+  pixel_at(fraction(u) * F64(width), width)
 }
 
 pub inline fn row_at(v: F64, height: Side) -> Int {
   claim 0 <= result < height
 
-  (v * F64(height)).to_int_clamped(0, height - 1)
+  pixel_at(v * F64(height), height)
+}
+
+// Clamping to a constant this small takes three instructions, and to a variable about ten.
+const quick_limit = (1 << 30) - 1
+
+inline fn pixel_at(position: F64, side: Side) -> Int {
+  claim 0 <= result < side
+  tested claim result == position.to_int_clamped(0, side - 1)
+
+  quick = position.to_int_clamped(0, quick_limit)
+  if quick < min(side, quick_limit) { return quick }
+
+  hint.cold_path()
+  position.to_int_clamped(0, side - 1)
 }
 
 pub inline fn columns_around(u: F64, width: Side) -> Neighbours {

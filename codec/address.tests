@@ -27,3 +27,9 @@ test "at a pole and beyond it, there's only that pole's row" {
   expect rows_around(-beyond, 10) is Neighbours { first: 0, second: 0, .. }
   expect rows_around(1.0 + beyond, 10) is Neighbours { first: 9, second: 9, .. }
 }
+
+test "a pixel is found on either side of where the quick conversion stops" {
+  side = each(1, 7, quick_limit - 1, quick_limit, quick_limit + 1, 0xffff_ffff)
+  position = F64(each(0, side, quick_limit)) + each(-1e300, -1.5, -1.0, -0.5, 0.0, 0.5, 1.0, 1e300)
+  expect pixel_at(position, side) == position.to_int_clamped(0, side - 1)
+}

@@ -8,29 +8,6 @@ import ./tile { BlendIndex, Endpoints }
 // All that's stored for one pixel.
 pub data Texel { endpoints: Endpoints, index: BlendIndex }
 
-// A colour can be spread over a word, with blue at bit 0, green at bit 20 and red at bit 40. One
-// multiplication then scales all three.
-const spread_ones: u64 = 0x00001_00001_00001
-const spread_mask: u64 = 0x000ff_000ff_000ff
-
-pub inline fn Texel.colour(self) -> Colour {
-  claim result == @endpoints.colour(@index)
-
-  sums = spread(@endpoints.start) * u64(3 - @index) + spread(@endpoints.end) * u64(@index)
-
-  // 683 / 2048 is near enough to a third for these sums, and each product fits in its 20 bits.
-  thirds = ((sums + spread_ones) * 683) >> 11
-  Colour(u8.wrap(thirds >> 40), u8.wrap(thirds >> 20), u8.wrap(thirds))
-}
-
-// Each multiplication both moves a level to its channel and repeats its top bits.
-inline fn spread(endpoint: u16) -> u64 {
-  red = u64(endpoint & 0xf800) * (132 << 29)
-  green = u64(endpoint & 0x07e0) * (65 << 15)
-  blue = u64(endpoint & 0x001f) * 132
-  ((red | green | blue) >> 4) & spread_mask
-}
-
 const all_shares = full_weight * full_weight
 
 // One channel of a square's four corners.

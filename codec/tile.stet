@@ -49,7 +49,7 @@ pub inline fn Endpoints.of(red: Levels, green: Levels, blue: Levels) -> Endpoint
   }
 }
 
-inline fn endpoint_colour(endpoint: u16) -> Colour {
+pub inline fn endpoint_colour(endpoint: u16) -> Colour {
   bits = Int(endpoint)
   Colour(expand(bits >> 11, 5), expand((bits >> 5) & 63, 6), expand(bits & 31, 5))
 }
