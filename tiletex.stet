@@ -3,13 +3,14 @@
 
 pub module
 
-import ./codec/address
+import hint
+import ./codec/address { Ruler, full_weight, weight_bits }
 import ./codec/block { Block }
 import ./codec/header { Header, header_bytes, tiles_along }
 import ./codec/image
 import ./codec/lookup
 import ./codec/refit { fit_tile }
-import ./codec/sampler { Texel }
+import ./codec/sampler
 import ./codec/strip/decoding { decode_strip }
 import ./codec/strip/pixels { Strip }
 import ./codec/strip/refits { fit_strip }
@@ -67,8 +68,16 @@ pub fn encode_by(width: Side, height: Side, colour_at: pure fn(Int, Int) -> Colo
 }
 
 // A checked view of a stored map. It borrows the bytes, and holds no memory of its own.
-pub type Texture { pub readonly width: Side, pub readonly height: Side, tiles: [u8] }
-  where tiles.size == tiles_along(width) * tiles_along(height) * tile_bytes
+pub type Texture {
+  pub readonly width: Side,
+  pub readonly height: Side,
+  tiles: [u8],
+  columns: Ruler,
+  rows: Ruler,
+}
+  where tiles.size == tiles_along(width) * tiles_along(height) * tile_bytes,
+    columns.inner <= (width - 1) * full_weight,
+    rows.inner <= (height - 1) * full_weight
 
 // Takes the same short time for a map of any size, and copies nothing.
 pub fn open(stored: [u8]) -> Texture fails Malformed {
@@ -81,7 +90,13 @@ pub fn open(stored: [u8]) -> Texture fails Malformed {
   claim never panics
 
   Header { width, height } = Header.read(stored)
-  Texture { width, height, tiles: stored[header_bytes..] }
+  Texture {
+    width,
+    height,
+    tiles: stored[header_bytes..],
+    columns: Ruler(width),
+    rows: Ruler(height),
+  }
 }
 
 // The format's rule for a header and a length, in its own numbers.
@@ -119,19 +134,33 @@ pub inline fn Texture.nearest(self, u: F64, v: F64) -> Colour {
 // `nearest`.
 pub simd fn Texture.bilinear(self, u: F64, v: F64) -> Colour {
   require u.is_finite(), v.is_finite()
+  tested claim same as Texture.bilinear_anywhere
   claim never allocates
   claim never panics
 
+  across = @columns.offset(address.fraction(u)) else return @bilinear_anywhere(u, v)
+  down = @rows.offset(v) else return @bilinear_anywhere(u, v)
+  (x, y) = (across >> weight_bits, down >> weight_bits)
+  @prefetch_below(x, y)
+  words = [@word_at(x, y), @word_at(x + 1, y), @word_at(x, y + 1), @word_at(x + 1, y + 1)]
+  sampler.mix_tiles(words, slot_of(x, y), across & (full_weight - 1), down & (full_weight - 1))
+}
+
+// The plain way, which also handles the seam and the poles.
+fn Texture.bilinear_anywhere(self, u: F64, v: F64) -> Colour {
+  require u.is_finite(), v.is_finite()
+
+  hint.no_inline()
   columns = address.columns_around(u, @width)
   rows = address.rows_around(v, @height)
   corners = [
-    @texel(columns.first, rows.first),
-    @texel(columns.second, rows.first),
-    @texel(columns.first, rows.second),
-    @texel(columns.second, rows.second),
+    @pixel(columns.first, rows.first),
+    @pixel(columns.second, rows.first),
+    @pixel(columns.first, rows.second),
+    @pixel(columns.second, rows.second),
   ]
 
-  sampler.mix(corners, columns.weight, rows.weight)
+  sampler.mix_colours(corners, columns.weight, rows.weight)
 }
 
 // Decodes the whole map, on all cores, into six times the memory.
@@ -182,12 +211,10 @@ spec fn Texture.stored_colour(self, x: Int, y: Int) -> Colour {
   @tile_at(x / 4, y / 4).colour(y % 4 * 4 + x % 4)
 }
 
-inline fn Texture.texel(self, x: Int, y: Int) -> Texel {
+inline fn Texture.word_at(self, x: Int, y: Int) -> u64 {
   require 0 <= x < @width, 0 <= y < @height
 
-  // A division by tile_side would spend several instructions on the sign.
-  stored = @tile_at(x >> 2, y >> 2)
-  Texel { endpoints: stored.endpoints, index: stored.index((y & 3) * tile_side + (x & 3)) }
+  @tiles.load_le64(@tile_offset(x, y))
 }
 
 // A renderer usually works down the map, so it soon needs the tiles a few rows below this pixel.

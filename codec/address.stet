@@ -64,6 +64,24 @@ pub inline fn rows_around(v: F64, height: Side) -> Neighbours {
   Neighbours { first: max(first, 0), second: min(second, height - 1), weight }
 }
 
+// What filtering needs to know about a side, worked out once. Both are in 256ths of a pixel: the
+// side's length, and how far past the first centre `offset` can be trusted.
+pub type Ruler { length: F64, pub readonly inner: Int }
+
+pub fn Ruler.new(side: Side) -> Ruler {
+  Ruler {
+    length: F64(side * full_weight),
+    inner: min((side - 1) * full_weight, quick_limit - half_pixel),
+  }
+}
+
+// How far a point is past the first pixel's centre. It's none if the point doesn't lie between two
+// centres, or is too far along for the quick conversion, which is over four million pixels.
+pub inline fn Ruler.offset(self, position: F64) -> Int? {
+  offset = (position * @length + 0.5).to_int_clamped(0, quick_limit) - half_pixel
+  if 0 <= offset < @inner { offset } else { none }
+}
+
 // Within half a pixel of an edge, one of the two lies outside the map.
 inline fn centres_around(position: F64, side: Side) -> Neighbours {
   length = side * full_weight
@@ -72,4 +90,4 @@ inline fn centres_around(position: F64, side: Side) -> Neighbours {
   Neighbours { first, second: first + 1, weight: from_first_centre & (full_weight - 1) }
 }
 
-inline fn fraction(u: F64) -> F64 { u - u.floor() }
+pub inline fn fraction(u: F64) -> F64 { u - u.floor() }

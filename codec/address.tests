@@ -33,3 +33,16 @@ test "a pixel is found on either side of where the quick conversion stops" {
   position = F64(each(0, side, quick_limit)) + each(-1e300, -1.5, -1.0, -0.5, 0.0, 0.5, 1.0, 1e300)
   expect pixel_at(position, side) == position.to_int_clamped(0, side - 1)
 }
+
+test "a ruler agrees with the plain code, or leaves the point to it" {
+  side = each(1, 2, 10, (1 << 22) - 1, 1 << 22, (1 << 22) + 1, 0xffff_ffff)
+  steps = full_weight * each(0, 1, side, 1 << 22) + each(-129, -128, -127, -1, 0, 127, 128)
+  position = (F64(steps) + each(-0.5, 0.0)) / F64(side * full_weight)
+  plain = centres_around(position, side)
+  if Ruler(side).offset(position) is some(offset) {
+    expect offset == plain.first * full_weight + plain.weight
+    expect 0 <= plain.first and plain.second < side
+  } else {
+    expect plain.first < 0 or plain.second >= min(side, 1 << 22)
+  }
+}

@@ -1,60 +1,157 @@
-// The sampler's arithmetic. It's `Tile.colour` in fewer instructions, which lets the processor wait
-// for the memory of several scattered samples at once.
+// Mixes the four pixels at the corners of a square, which go row by row, and rounds only at the
+// end.
 
+import arrays
 import ./address { Weight, full_weight }
 import ./image { Colour }
-import ./tile { BlendIndex, Endpoints }
-
-// All that's stored for one pixel.
-pub data Texel { endpoints: Endpoints, index: BlendIndex }
+import ./tile { Slot, tile_pixels, tile_side }
 
 const all_shares = full_weight * full_weight
 
-// One channel of a square's four corners.
-type Lanes = [LaneValue; 4]
-type LaneValue = u32 where it <= 255
-
-// Mixes a square's corners, which go row by row, and rounds only at the end. In a `simd fn`, each
-// corner is decoded in a lane of its own.
-pub inline fn mix(corners: [Texel; 4], across: Weight, down: Weight) -> Colour {
+pub inline fn mix_colours(corners: [Colour; 4], across: Weight, down: Weight) -> Colour {
   [a, b, c, d] = corners
-  starts: [u32; 4] = [a.endpoints.start, b.endpoints.start, c.endpoints.start, d.endpoints.start]
-  ends: [u32; 4] = [a.endpoints.end, b.endpoints.end, c.endpoints.end, d.endpoints.end]
-  indices = [u32(a.index), u32(b.index), u32(c.index), u32(d.index)]
-  (left, right) = (u32(full_weight - across), u32(across))
-  (upper, lower) = (u32(full_weight - down), u32(down))
-  shares = [upper * left, upper * right, lower * left, lower * right]
+  Colour(
+    mix_channel([a.red, b.red, c.red, d.red], across, down),
+    mix_channel([a.green, b.green, c.green, d.green], across, down),
+    mix_channel([a.blue, b.blue, c.blue, d.blue], across, down),
+  )
+}
 
-  var reds: Lanes = [0; 4], greens: Lanes = [0; 4], blues: Lanes = [0; 4]
-  for k in 0..4 {
-    reds[k] = lane_blend(lane_red(starts[k]), lane_red(ends[k]), indices[k])
-    greens[k] = lane_blend(lane_green(starts[k]), lane_green(ends[k]), indices[k])
-    blues[k] = lane_blend(lane_blue(starts[k]), lane_blue(ends[k]), indices[k])
+inline fn mix_channel(values: [u8; 4], across: Weight, down: Weight) -> u8 {
+  left = (full_weight - down) * values[0] + down * values[2]
+  right = (full_weight - down) * values[1] + down * values[3]
+  u8(((full_weight - across) * left + across * right + all_shares / 2) / all_shares)
+}
+
+// The rest does the same in one vector, straight from the corners' tiles. Its first half has the
+// upper corners, and its second half the lower. Each half has the left and the right corner's red,
+// then their green, their blue, and two spare lanes.
+type Lanes<T> = [T; 16]
+type Value = u16 where it <= 255
+
+// Each corner's word is its whole tile, and `slot` is where the top left corner is in its own.
+// In a `simd fn`, each loop here is a few instructions.
+pub inline fn mix_tiles(words: [u64; 4], slot: Slot, across: Weight, down: Weight) -> Colour {
+  var shifted = [u64(0); 4]
+  for corner in 0..4 {
+    shifted[corner] = words[corner] >> Int(index_shifts[slot][corner])
   }
 
-  Colour(mix_channel(shares, reds), mix_channel(shares, greens), mix_channel(shares, blues))
+  indices = spread(shifted, 0, false)
+  (starts, ends) = (channels(spread(words, 0, true)), channels(spread(words, 2, true)))
+
+  var values: Lanes<Value> = [0; 16]
+  for k in 0..16 { values[k] = lane_blend(starts[k], ends[k], indices[k] & 3) }
+  mix_across(mix_down(values, down_shares[down]), across_shares[across])
 }
 
-inline fn mix_channel(shares: [u32; 4], values: Lanes) -> u8 {
-  u8((weighted_total(shares, values) + all_shares / 2) / all_shares)
+// Gives each lane two bytes of its corner's word: the one at `low`, and the next. If `swaps_blue`,
+// a blue lane gets them the other way round.
+inline fn spread(words: [u64; 4], low: Int, swaps_blue: Bool) -> Lanes<u16> {
+  require 0 <= low <= 6
+
+  var bytes = [u8(0); 32], picked = [u8(0); 32], lanes = [u16(0); 16]
+  for corner in 0..4 {
+    for byte in 0..8 {
+      bytes[8 * corner + byte] = u8.wrap(words[corner] >> (8 * byte))
+    }
+  }
+
+  for at in 0..32 {
+    corner = at / 16 * 2 + at / 2 % 2
+    picked[at] = bytes[8 * corner + low + (at + Int(swaps_blue and at % 16 / 4 == 2)) % 2]
+  }
+
+  for k in 0..16 {
+    lanes[k] = u16(picked[2 * k]) | (u16(picked[2 * k + 1]) << 8)
+  }
+
+  lanes
 }
 
-inline fn weighted_total(shares: [u32; 4], values: Lanes) -> u32 {
-  require Int(shares[0]) + shares[1] + shares[2] + shares[3] == all_shares
-  claim result <= 255 * all_shares
+// A mask leaves just a lane's level, and the top half of one product both brings it down and
+// repeats its top bits. That needs the level to start high enough, which is why blue's bytes are
+// swapped.
+const masks = by_channel(0xf800, 0x07e0, 0x1f00)
+const scales = by_channel(33 << 3, 65 << 7, 33 << 6)
 
-  var total: u32 = 0
-  for k in 0..4 { total += shares[k] * values[k] }
-  total
+fn by_channel(red: u16, green: u16, blue: u16) -> Lanes<u16> {
+  var lanes = [u16(0); 16]
+  for k in 0..16 { lanes[k] = [red, green, blue, red][k % 8 / 2] }
+  lanes
 }
 
-// These stay within 32 bits, so that four lanes fit in any processor's vectors.
-inline fn lane_red(endpoint: u32) -> u32 { ((endpoint >> 11) * 33) >> 2 }
-inline fn lane_green(endpoint: u32) -> u32 { (((endpoint >> 5) & 63) * 65) >> 4 }
-inline fn lane_blue(endpoint: u32) -> u32 { ((endpoint & 31) * 33) >> 2 }
+inline fn channels(endpoints: Lanes<u16>) -> Lanes<Value> {
+  var values: Lanes<Value> = [0; 16]
+  for k in 0..16 {
+    values[k] = u16((u32(endpoints[k] & masks[k]) * u32(scales[k])) >> 16)
+  }
 
-inline fn lane_blend(start: u32, end: u32, index: u32) -> LaneValue {
-  require start <= 255, end <= 255, index <= 3
+  values
+}
 
-  ((start * (3 - index) + end * index + 1) * 683) >> 11
+// 10,922 / 32,768 is near enough to a third.
+inline fn lane_blend(start: Value, end: Value, index: u16) -> Value {
+  require index <= 3
+
+  step = i32(i16(end) - i16(start)) * i32(i16(index * 10_922))
+  u16(i16(start) + i16((step + 0x4000) >> 15))
+}
+
+// Each weight's share for every lane, so that no instructions are spent on spreading it out.
+data DownShares { lanes: Lanes<u16> }
+  where every k in 0..8 { Int(lanes[k]) + lanes[k + 8] == full_weight }
+
+type AcrossShare = i16 where 0 <= it <= full_weight
+
+const down_shares: [DownShares; full_weight] = arrays.filled_by(down => {
+  DownShares { lanes: arrays.filled_by(k => u16(if k < 8 { full_weight - down } else { down })) }
+})
+
+const across_shares: [[AcrossShare; 8]; full_weight] = arrays.filled_by(across => {
+  arrays.filled_by(k => i16(if k % 2 == 0 { full_weight - across } else { across }))
+})
+
+// Returns each column's mix less 2^15, since the next step multiplies signed numbers.
+inline fn mix_down(values: Lanes<Value>, shares: DownShares) -> [i16; 8] {
+  var weighted = [u16(0); 16], columns = [i16(0); 8]
+  for k in 0..16 { weighted[k] = values[k] * shares.lanes[k] }
+  for k in 0..8 {
+    columns[k] = i16.wrap((weighted[k] + weighted[k + 8]) ^ 0x8000)
+  }
+
+  columns
+}
+
+inline fn mix_across(columns: [i16; 8], shares: [AcrossShare; 8]) -> Colour {
+  var totals = [i32(0); 4], bytes = [u8(0); 16]
+  for k in 0..4 {
+    mixed =
+      i32(columns[2 * k]) * i32(shares[2 * k]) + i32(columns[2 * k + 1]) * i32(shares[2 * k + 1])
+    totals[k] = mixed + (0x8000 * full_weight + all_shares / 2)
+  }
+
+  // The third byte of each total is its channel.
+  for k in 0..4 {
+    for byte in 0..4 { bytes[4 * k + byte] = u8.wrap(totals[k] >> (8 * byte)) }
+  }
+
+  Colour(bytes[2], bytes[6], bytes[10])
+}
+
+type Shift = u64 where it < 64
+
+// For each slot of the top left corner, where each corner's index is in its tile's word.
+const index_shifts = all_index_shifts()
+
+fn all_index_shifts() -> [[Shift; 4]; tile_pixels] {
+  var shifts: [[Shift; 4]; tile_pixels] = [[0; 4]; tile_pixels]
+  for slot in 0..tile_pixels {
+    for corner in 0..4 {
+      (x, y) = ((slot + corner % 2) % tile_side, (slot / tile_side + corner / 2) % tile_side)
+      shifts[slot][corner] = u64(32 + 2 * (y * tile_side + x))
+    }
+  }
+
+  shifts
 }

@@ -12,7 +12,7 @@ fn largest_difference(a: Colour, b: Colour) -> Int {
 }
 
 fn main() {
-  for (width, height) in [(3001, 1502), (1_000_003, 1), (2, 500_001)] {
+  for (width, height) in [(3001, 1502), (1_000_003, 1), (2, 500_001), (4_200_001, 2)] {
     source = Image.filled_by(width, height, ramps)
     stored = tiletex.encode(source)
     if stored != tiletex.encode_by(width, height, ramps) { panic("two encodings differ") }
