@@ -78,6 +78,7 @@ pub type Texture {
   where tiles.size == tiles_along(width) * tiles_along(height) * tile_bytes,
     columns.inner <= (width - 1) * full_weight,
     rows.inner <= (height - 1) * full_weight
+  claim @columns == Ruler(@width) and @rows == Ruler(@height)
 
 // Takes the same short time for a map of any size, and copies nothing.
 pub fn open(stored: [u8]) -> Texture fails Malformed {
@@ -110,7 +111,7 @@ spec fn adds_up(stored: [u8]) -> Bool {
 // Returns one pixel, counted from the top left. It reads one tile, and blends one colour.
 pub inline fn Texture.pixel(self, x: Int, y: Int) -> Colour {
   require 0 <= x < @width, 0 <= y < @height
-  tested claim result == @stored_colour(x, y)
+  claim result == @stored_colour(x, y)
   claim never allocates
   claim never panics
 
@@ -134,7 +135,7 @@ pub inline fn Texture.nearest(self, u: F64, v: F64) -> Colour {
 // `nearest`.
 pub simd fn Texture.bilinear(self, u: F64, v: F64) -> Colour {
   require u.is_finite(), v.is_finite()
-  tested claim same as Texture.bilinear_anywhere
+  tested claim result == @bilinear_anywhere(u, v)
   claim never allocates
   claim never panics
 

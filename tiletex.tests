@@ -176,6 +176,27 @@ test "bilinear agrees with filtering a full decode" (
   }
 }
 
+// Stet can't generate a Texture for bilinear's claim, since its parts have to agree.
+test "bilinear is the same as its plain version, at any point" (
+  width: SmallSide,
+  height: SmallSide,
+  u: F64,
+  v: F64,
+  seed: u32,
+) {
+  stored = random_map(width, height, seed)
+  texture = open(stored)
+  if u.is_finite() and v.is_finite() {
+    expect texture.bilinear(u, v) == texture.bilinear_anywhere(u, v)
+  }
+
+  var rng = random.new(seed)
+  for _ in 0..100 {
+    (x, y) = (F64(rng.below(3 << 30)) / F64(1 << 30) - 1.0, F64(rng.below(1 << 30)) / F64(1 << 30))
+    expect texture.bilinear(x, y) == texture.bilinear_anywhere(x, y)
+  }
+}
+
 test "the seam mixes the map's two edges, and not a partial tile's unused pixels" {
   // The second tile has one pixel in the map, which is blue. Its unused ones are white.
   stored = stored_map(5, 1, [0xf800, 0xffff_fffc_ffff_001f])

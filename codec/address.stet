@@ -35,7 +35,7 @@ const quick_limit = (1 << 30) - 1
 
 inline fn pixel_at(position: F64, side: Side) -> Int {
   claim 0 <= result < side
-  tested claim result == position.to_int_clamped(0, side - 1)
+  claim result == position.to_int_clamped(0, side - 1)
 
   quick = position.to_int_clamped(0, quick_limit)
   if quick < min(side, quick_limit) { return quick }

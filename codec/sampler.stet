@@ -116,6 +116,7 @@ const across_shares: [[AcrossShare; 8]; full_weight] = arrays.filled_by(across =
 inline fn mix_down(values: Lanes<Value>, shares: DownShares) -> [i16; 8] {
   var weighted = [u16(0); 16], columns = [i16(0); 8]
   for k in 0..16 { weighted[k] = values[k] * shares.lanes[k] }
+  prove every k in 0..16 { weighted[k] <= 255 * shares.lanes[k] }
   for k in 0..8 {
     columns[k] = i16.wrap((weighted[k] + weighted[k + 8]) ^ 0x8000)
   }

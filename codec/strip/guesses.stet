@@ -5,7 +5,7 @@ import cpu/simd512
 import ../flat { best_for_5_bits, best_for_6_bits }
 import ../tile { Levels, tile_pixels, tile_side }
 import ./colours { Axes, Channel, level_shift, top_level }
-import ./pixels { Strip }
+import ./pixels { Strip, Total, are_totals, tile_total }
 import ./vectors { Lane, Line, Plane, Row, joined, lanes, plane_sum, set_pairs, strip_width }
 
 // A tile that's half black and half white has the most, which is 2040 squared.
@@ -34,35 +34,86 @@ pub simd fn first_guesses(strip: Strip) -> Row<u32> {
 type ByteValue = u16 where it <= 255
 
 inline fn covariances(strip: Strip) -> Matrices {
-  // The instruction multiplies unsigned bytes by signed ones, and moving a channel by 128 changes
-  // no covariance.
-  var signed = [[[i8(0); strip_width]; tile_side]; 3]
-  for channel in 0..3 {
-    for down in 0..tile_side {
-      for x in 0..strip_width {
-        signed[channel][down][x] = i8.wrap(strip.planes[channel][down][x] ^ 128)
-      }
-    }
-  }
-
   var matrices: Matrices = [[[0; lanes]; 3]; 3]
   for a in 0..3 {
     for b in 0..3 {
       if b > a { continue }
-      var products = [i32(0); lanes]
-      for lane in 0..lanes {
-        products[lane] = tile_pixels * plane_sum(
-          lane,
-          (down, x) => i32(strip.planes[a][down][x]) * i32(signed[b][down][x]),
-        ) - strip.totals[a][lane] * (strip.totals[b][lane] - 128 * tile_pixels)
-      }
-
-      for lane in 0..lanes { matrices[a][b][lane] = products[lane] }
+      matrices[a][b] =
+        covariance(strip.planes[a], strip.planes[b], strip.totals[a], strip.totals[b])
       matrices[b][a] = matrices[a][b]
     }
   }
 
   matrices
+}
+
+// This is scaled by the square of the count, which keeps it whole.
+inline fn covariance(
+  a: Plane<u8>,
+  b: Plane<u8>,
+  a_totals: Row<Total>,
+  b_totals: Row<Total>,
+) -> Row<Covariance> {
+  proved require are_totals(a_totals, a), are_totals(b_totals, b)
+
+  // The instruction multiplies unsigned bytes by signed ones, and moving a channel by 128 changes
+  // no covariance.
+  var signed = [[i8(0); strip_width]; tile_side]
+  for down in 0..tile_side {
+    invariant every done in 0..down {
+      every x in 0..strip_width { signed[done][x] == b[done][x] - 128 }
+    }
+
+    for x in 0..strip_width {
+      invariant every done in 0..down {
+        every at in 0..strip_width { signed[done][at] == b[done][at] - 128 }
+      }
+
+      invariant every at in 0..x { signed[down][at] == b[down][at] - 128 }
+
+      signed[down][x] = i8.wrap(b[down][x] ^ 128)
+    }
+  }
+
+  var scaled = [i32(0); lanes], checked: Row<Covariance> = [0; lanes]
+  for lane in 0..lanes {
+    invariant every done in 0..lane { -(1 << 22) < scaled[done] < 1 << 22 }
+
+    products = plane_sum(lane, (down, x) => i32(a[down][x]) * i32(signed[down][x]))
+    prove every down in 0..4 {
+      every x in 0..strip_width {
+        is_between(a[down][x], b[down][x], a[down][x] * signed[down][x], 1)
+      }
+    }
+
+    prove a_totals[lane] == tile_total(a, lane) and b_totals[lane] == tile_total(b, lane)
+    prove is_between(a_totals[lane], b_totals[lane], products, 16)
+    proof covariance_is_small(a_totals[lane], b_totals[lane], products)
+    scaled[lane] = tile_pixels * products - a_totals[lane] * (b_totals[lane] - 128 * tile_pixels)
+  }
+
+  for lane in 0..lanes { checked[lane] = scaled[lane] }
+  checked
+}
+
+// The bounds on a sum of products a * (b - 128), given the sums of a and b over so many pixels.
+spec fn is_between(a: Int, b: Int, products: Int, count: Int) -> Bool {
+  plain = products + 128 * a
+  0 <= plain <= 255 * a and 255 * (a + b - 255 * count) <= plain <= 255 * b
+}
+
+proof fn covariance_is_small(a: Total, b: Total, products: Int) {
+  require is_between(a, b, products, 16)
+  claim -(1 << 22) < 16 * products - a * (b - 2048) < 1 << 22
+
+  prove a * (4080 - a) <= 2040 * 2040 and b * (4080 - b) <= 2040 * 2040
+
+  if a <= b { prove a * a <= a * b } else { prove b * b <= a * b }
+  if a + b <= 4080 {
+    prove a * b <= a * (4080 - a)
+  } else {
+    prove (4080 - a) * (4080 - b) <= (4080 - a) * a
+  }
 }
 
 // An axis has parts of up to 48 bits, so it's returned as three signed limbs of 16, lowest first.

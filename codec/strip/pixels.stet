@@ -5,7 +5,7 @@ import cpu/simd512
 import ../image { Colour }
 import ../tile { tile_pixels, tile_side }
 import ./colours { Axes, Colours, inner_blends, outer_blends }
-import ./vectors { Plane, Row, lanes, plane_sum, strip_width }
+import ./vectors { Lane, Plane, Row, lanes, plane_sum, strip_width }
 
 pub type Total = i32 where 0 <= it <= 255 * tile_pixels
 
@@ -16,6 +16,7 @@ pub type Strip {
   pub readonly slots: [Colours; tile_pixels] = [Colours {}; tile_pixels],
   pub readonly totals: [Row<Total>; 3] = [[0; lanes]; 3],
 }
+  claim every channel in 0..3 { are_totals(@totals[channel], @planes[channel]) }
 
 // The two halves of each tile's word, and its cost. That's its error, less the sum of its pixels'
 // squares, which no endpoint changes.
@@ -43,12 +44,30 @@ pub simd fn Strip.load(edit self, colour_at: fn(Int, Int) -> Colour) {
       Colours.of((channel, lane) => i16(@planes[channel][slot / 4][4 * lane + slot % 4]))
   }
 
-  for channel in 0..3 {
-    plane = @planes[channel]
-    for lane in 0..lanes {
-      @totals[channel][lane] = plane_sum(lane, (down, x) => i32(plane[down][x]))
-    }
+  @totals = [tile_totals(@planes[0]), tile_totals(@planes[1]), tile_totals(@planes[2])]
+}
+
+inline fn tile_totals(plane: Plane<u8>) -> Row<Total> {
+  claim are_totals(result, plane)
+
+  var totals: Row<Total> = [0; lanes]
+  for lane in 0..lanes {
+    invariant every done in 0..lane { totals[done] == tile_total(plane, done) }
+
+    totals[lane] = tile_total(plane, lane)
   }
+
+  totals
+}
+
+pub inline fn tile_total(plane: Plane<u8>, lane: Lane) -> Total {
+  plane_sum(lane, (down, x) => i32(plane[down][x]))
+}
+
+pub spec fn are_totals(totals: Row<Total>, plane: Plane<u8>) -> Bool {
+  opaque
+
+  every lane in 0..lanes { totals[lane] == tile_total(plane, lane) }
 }
 
 // As in the plain code, a score is four times a distance, plus its index. But a pixel's four scores

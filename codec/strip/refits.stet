@@ -9,7 +9,7 @@ import ./pixels { Fits, Strip }
 import ./vectors { Lane, Plane, Row, any_lane, lanes }
 
 // A strip gets the very tiles that the plain code gives one at a time.
-proof fn fits_as_plain(lines: Plane<Colour>, lane: Lane) {
+pub proof fn fits_as_plain(lines: Plane<Colour>, lane: Lane) {
   tested claim fit_lines(lines)[lane]
     == fit_tile(Block(4, 4, (across, down) => lines[down][4 * lane + across])).word()
 }
