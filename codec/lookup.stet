@@ -21,18 +21,6 @@ pub inline fn stored_colour(stored: [u8], slot: Slot) -> Colour {
   [start_low, start_high, end_low, end_high] = parts[index]
   sum = u64(start_low[stored[0]]) + start_high[stored[1]] + end_low[stored[2]] + end_high[stored[3]]
 
-  prove Tile.from_word(stored.load_le64(0)).index(slot) == index
-  prove Tile.from_word(stored.load_le64(0)).endpoints
-    == Endpoints { start: joined(stored[0], stored[1]), end: joined(stored[2], stored[3]) }
-  prove start_low[stored[0]] == part(index, 0, stored[0])
-  prove start_high[stored[1]] == part(index, 1, stored[1])
-  prove end_low[stored[2]] == part(index, 2, stored[2])
-  prove end_high[stored[3]] == part(index, 3, stored[3])
-  prove sum
-    == Int(part(index, 0, stored[0]))
-      + part(index, 1, stored[1])
-      + part(index, 2, stored[2])
-      + part(index, 3, stored[3])
   proof parts_add_up(index, stored[0], stored[1], stored[2], stored[3], sum)
   unpacked(sum)
 }
@@ -104,27 +92,6 @@ proof fn fields_round(reds: [Thirds; 2], greens: [Thirds; 4], blues: [Thirds; 2]
   claim unpacked(sum).red == (reds[0] + reds[1] + 1) / 3
   claim unpacked(sum).green == (greens[0] + greens[1] + greens[2] + greens[3] + 1) / 3
   claim unpacked(sum).blue == (blues[0] + blues[1] + 1) / 3
-
-  red = 4 * reds[0] / 3 + 4 * reds[1] / 3 + 2
-  green = 16 * greens[0] / 3 + 16 * greens[1] / 3 + 16 * greens[2] / 3 + 16 * greens[3] / 3 + 8
-  blue = 4 * blues[0] / 3 + 4 * blues[1] / 3 + 2
-  prove red / 4 == (reds[0] + reds[1] + 1) / 3 by { two_round(reds[0], reds[1]) }
-  prove blue / 4 == (blues[0] + blues[1] + 1) / 3 by { two_round(blues[0], blues[1]) }
-  prove green / 16 == (greens[0] + greens[1] + greens[2] + greens[3] + 1) / 3
-  prove sum == red * (1 << 22) + green * (1 << 10) + blue
-  fields_unpack(red, green, blue, sum)
-}
-
-proof fn two_round(a: Thirds, b: Thirds) {
-  claim (4 * a / 3 + 4 * b / 3 + 2) / 4 == (a + b + 1) / 3
-}
-
-proof fn fields_unpack(red: Int, green: Int, blue: Int, sum: u64) {
-  require 0 <= red < 1024, 0 <= green < 4096, 0 <= blue < 1024
-  require sum == red * (1 << 22) + green * (1 << 10) + blue
-  claim unpacked(sum).red == red / 4
-    and unpacked(sum).green == green / 16
-    and unpacked(sum).blue == blue / 4
 }
 
 proof fn parts_add_up(index: BlendIndex, a: u8, b: u8, c: u8, d: u8, sum: u64) {

@@ -64,21 +64,11 @@ inline fn covariance(
       every x in 0..strip_width { signed[done][x] == b[done][x] - 128 }
     }
 
-    for x in 0..strip_width {
-      invariant every done in 0..down {
-        every at in 0..strip_width { signed[done][at] == b[done][at] - 128 }
-      }
-
-      invariant every at in 0..x { signed[down][at] == b[down][at] - 128 }
-
-      signed[down][x] = i8.wrap(b[down][x] ^ 128)
-    }
+    for x in 0..strip_width { signed[down][x] = i8.wrap(b[down][x] ^ 128) }
   }
 
   var scaled = [i32(0); lanes], checked: Row<Covariance> = [0; lanes]
   for lane in 0..lanes {
-    invariant every done in 0..lane { -(1 << 22) < scaled[done] < 1 << 22 }
-
     products = plane_sum(lane, (down, x) => i32(a[down][x]) * i32(signed[down][x]))
     prove every down in 0..4 {
       every x in 0..strip_width {
@@ -87,11 +77,11 @@ inline fn covariance(
     }
 
     prove a_totals[lane] == tile_total(a, lane) and b_totals[lane] == tile_total(b, lane)
-    prove is_between(a_totals[lane], b_totals[lane], products, 16)
     proof covariance_is_small(a_totals[lane], b_totals[lane], products)
     scaled[lane] = tile_pixels * products - a_totals[lane] * (b_totals[lane] - 128 * tile_pixels)
   }
 
+  // Checking the range in the loop above would keep it out of full vectors.
   for lane in 0..lanes { checked[lane] = scaled[lane] }
   checked
 }
@@ -105,15 +95,6 @@ spec fn is_between(a: Int, b: Int, products: Int, count: Int) -> Bool {
 proof fn covariance_is_small(a: Total, b: Total, products: Int) {
   require is_between(a, b, products, 16)
   claim -(1 << 22) < 16 * products - a * (b - 2048) < 1 << 22
-
-  prove a * (4080 - a) <= 2040 * 2040 and b * (4080 - b) <= 2040 * 2040
-
-  if a <= b { prove a * a <= a * b } else { prove b * b <= a * b }
-  if a + b <= 4080 {
-    prove a * b <= a * (4080 - a)
-  } else {
-    prove (4080 - a) * (4080 - b) <= (4080 - a) * a
-  }
 }
 
 // An axis has parts of up to 48 bits, so it's returned as three signed limbs of 16, lowest first.

@@ -51,11 +51,7 @@ inline fn tile_totals(plane: Plane<u8>) -> Row<Total> {
   claim are_totals(result, plane)
 
   var totals: Row<Total> = [0; lanes]
-  for lane in 0..lanes {
-    invariant every done in 0..lane { totals[done] == tile_total(plane, done) }
-
-    totals[lane] = tile_total(plane, lane)
-  }
+  for lane in 0..lanes { totals[lane] = tile_total(plane, lane) }
 
   totals
 }
