@@ -1,5 +1,4 @@
-// Compares the strip encoder with the plain one on half a million tiles, in a built program, which
-// runs this processor's own vector instructions.
+// Compares the strip encoder with the plain one on half a million tiles.
 
 import random
 import tiletex { Colour, Image }
