@@ -3,7 +3,6 @@
 
 pub module
 
-import hint
 import ./codec/address { Ruler, full_weight, weight_bits }
 import ./codec/block { Block }
 import ./codec/header { Header, header_bytes, tiles_along }
@@ -123,12 +122,19 @@ pub inline fn Texture.pixel(self, x: Int, y: Int) -> Colour {
 // top to bottom in v. Beyond that, u wraps around the globe, and v stops at the pole.
 pub inline fn Texture.nearest(self, u: F64, v: F64) -> Colour {
   require u.is_finite(), v.is_finite()
+  claim result == @nearest_anywhere(u, v)
   claim never allocates
   claim never panics
 
-  (x, y) = (address.column_at(u, @width), address.row_at(v, @height))
+  x = address.quick_pixel(address.fraction(u), @width) else return @nearest_anywhere(u, v)
+  y = address.quick_pixel(v, @height) else return @nearest_anywhere(u, v)
   @prefetch_below(x, y)
   @pixel(x, y)
+}
+
+// The plain way, which also handles the far edges.
+fn Texture.nearest_anywhere(self, u: F64, v: F64) -> Colour {
+  @pixel(address.column_at(u, @width), address.row_at(v, @height))
 }
 
 // Mixes the four pixels whose centres surround a point, even across the seam. u and v are as for
@@ -151,7 +157,6 @@ pub simd fn Texture.bilinear(self, u: F64, v: F64) -> Colour {
 fn Texture.bilinear_anywhere(self, u: F64, v: F64) -> Colour {
   require u.is_finite(), v.is_finite()
 
-  hint.no_inline()
   columns = address.columns_around(u, @width)
   rows = address.rows_around(v, @height)
   corners = [

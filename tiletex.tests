@@ -176,8 +176,8 @@ test "bilinear agrees with filtering a full decode" (
   }
 }
 
-// Stet can't generate a Texture for bilinear's claim, since its parts have to agree.
-test "bilinear is the same as its plain version, at any point" (
+// Stet can't generate a Texture to try its claims on, since its parts have to agree.
+test "nearest and bilinear are the same as their plain versions, at any point" (
   width: SmallSide,
   height: SmallSide,
   u: F64,
@@ -187,12 +187,14 @@ test "bilinear is the same as its plain version, at any point" (
   stored = random_map(width, height, seed)
   texture = open(stored)
   if u.is_finite() and v.is_finite() {
+    expect texture.nearest(u, v) == texture.nearest_anywhere(u, v)
     expect texture.bilinear(u, v) == texture.bilinear_anywhere(u, v)
   }
 
   var rng = random.new(seed)
   for _ in 0..100 {
     (x, y) = (F64(rng.below(3 << 30)) / F64(1 << 30) - 1.0, F64(rng.below(1 << 30)) / F64(1 << 30))
+    expect texture.nearest(x, y) == texture.nearest_anywhere(x, y)
     expect texture.bilinear(x, y) == texture.bilinear_anywhere(x, y)
   }
 }

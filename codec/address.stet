@@ -4,7 +4,6 @@
 // meridian. v goes from 0 at the top edge to 1 at the bottom, and is clamped, since those are
 // different poles. A pixel's centre is half a pixel in from its edges.
 
-import hint
 import ./image { Side }
 
 // Filtering places a point to the nearest 256th of a pixel.
@@ -21,27 +20,25 @@ pub inline fn column_at(u: F64, width: Side) -> Int {
   claim 0 <= result < width
 
   // Just left of the seam, the fraction can round up to 1, which is still the last column.
-  pixel_at(fraction(u) * F64(width), width)
+  (fraction(u) * F64(width)).to_int_clamped(0, width - 1)
 }
 
 pub inline fn row_at(v: F64, height: Side) -> Int {
   claim 0 <= result < height
 
-  pixel_at(v * F64(height), height)
+  (v * F64(height)).to_int_clamped(0, height - 1)
 }
 
 // Clamping to a constant this small takes three instructions, and to a variable about ten.
 const quick_limit = (1 << 30) - 1
 
-inline fn pixel_at(position: F64, side: Side) -> Int {
-  claim 0 <= result < side
-  claim result == position.to_int_clamped(0, side - 1)
+// The pixel that a point lies in, along one side. It's none if the point is past the far edge, or
+// too far along for the quick conversion.
+pub inline fn quick_pixel(position: F64, side: Side) -> Int? {
+  claim if result is some(pixel) { pixel == (position * F64(side)).to_int_clamped(0, side - 1) }
 
-  quick = position.to_int_clamped(0, quick_limit)
-  if quick < min(side, quick_limit) { return quick }
-
-  hint.cold_path()
-  position.to_int_clamped(0, side - 1)
+  pixel = (position * F64(side)).to_int_clamped(0, quick_limit)
+  if pixel < min(side, quick_limit) { pixel } else { none }
 }
 
 pub inline fn columns_around(u: F64, width: Side) -> Neighbours {

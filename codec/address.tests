@@ -28,10 +28,12 @@ test "at a pole and beyond it, there's only that pole's row" {
   expect rows_around(1.0 + beyond, 10) is Neighbours { first: 9, second: 9, .. }
 }
 
-test "a pixel is found on either side of where the quick conversion stops" {
+test "the quick conversion agrees with the plain one, until it stops" {
   side = each(1, 7, quick_limit - 1, quick_limit, quick_limit + 1, 0xffff_ffff)
-  position = F64(each(0, side, quick_limit)) + each(-1e300, -1.5, -1.0, -0.5, 0.0, 0.5, 1.0, 1e300)
-  expect pixel_at(position, side) == position.to_int_clamped(0, side - 1)
+  pixels = F64(each(0, side, quick_limit)) + each(-1e300, -1.5, -1.0, -0.5, 0.0, 0.5, 1.0, 1e300)
+  position = pixels / F64(side)
+  is_quick = position * F64(side) < F64(min(side, quick_limit))
+  expect quick_pixel(position, side) == (if is_quick { row_at(position, side) } else { none })
 }
 
 test "a ruler agrees with the plain code, or leaves the point to it" {

@@ -1,7 +1,6 @@
 // Mixes the four pixels at the corners of a square, which go row by row, and rounds only at the
 // end.
 
-import arrays
 import ./address { Weight, full_weight }
 import ./image { Colour }
 import ./tile { Slot, tile_pixels, tile_side }
@@ -104,13 +103,31 @@ data DownShares { lanes: Lanes<u16> }
 
 type AcrossShare = i16 where 0 <= it <= full_weight
 
-const down_shares: [DownShares; full_weight] = arrays.filled_by(down => {
-  DownShares { lanes: arrays.filled_by(k => u16(if k < 8 { full_weight - down } else { down })) }
-})
+const down_shares = all_down_shares()
+const across_shares = all_across_shares()
 
-const across_shares: [[AcrossShare; 8]; full_weight] = arrays.filled_by(across => {
-  arrays.filled_by(k => i16(if k % 2 == 0 { full_weight - across } else { across }))
-})
+fn all_down_shares() -> [DownShares; full_weight] {
+  var table = [shares_down(0); full_weight]
+  for down in 0..full_weight { table[down] = shares_down(down) }
+  table
+}
+
+fn shares_down(down: Weight) -> DownShares {
+  var lanes = [u16(down); 16]
+  for k in 0..8 { lanes[k] = u16(full_weight - down) }
+  DownShares { lanes }
+}
+
+fn all_across_shares() -> [[AcrossShare; 8]; full_weight] {
+  var table: [[AcrossShare; 8]; full_weight] = [[0; 8]; full_weight]
+  for across in 0..full_weight {
+    for k in 0..8 {
+      table[across][k] = i16(if k % 2 == 0 { full_weight - across } else { across })
+    }
+  }
+
+  table
+}
 
 // Returns each column's mix less 2^15, since the next step multiplies signed numbers.
 inline fn mix_down(values: Lanes<Value>, shares: DownShares) -> [i16; 8] {

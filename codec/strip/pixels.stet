@@ -1,6 +1,5 @@
 // A strip's pixels, and the best indices for them. This is ../block.stet in vectors.
 
-import hint
 import cpu/simd512
 import ../image { Colour }
 import ../tile { tile_pixels, tile_side }
@@ -71,8 +70,6 @@ pub spec fn are_totals(totals: Row<Total>, plane: Plane<u8>) -> Bool {
 // for 1 and 2. Those two add up to the score for 3, since the inner blends always add up to the
 // same as the endpoints.
 pub simd fn Strip.choose_indices(self, endpoints: Row<u32>) -> Fits {
-  hint.no_inline()
-
   [start, first, second, end] = palettes(endpoints)
   (to_first, to_second) = (score_axes(start, first), score_axes(start, second))
   totals = Axes.of((channel, lane) => i16(@totals[channel][lane]))
