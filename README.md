@@ -57,7 +57,7 @@ For a planet of 8192 by 4096 pixels, which comes back at a PSNR of 44.1 dB, on a
 | The same, of `nearest` | 2.7 s |
 | The same, of `bilinear` | 4.7 s |
 
-With only AVX2, encoding and decoding take about twice as long. They work on strips of 64 by 4 pixels (codec/strip/), and plain code handles the tiles that are left over, so a map that's narrower or shorter than a strip is several times slower for its size. Neither needs more than a few KB for each thread, beyond its result.
+With only AVX2, encoding and decoding take about twice as long. They work on strips of 64 by 4 pixels (codec/strip/), and plain code handles the tiles that are left over, so a map that's narrower or shorter than a strip is several times slower for its size. Beyond its result, each needs only some stack on each thread.
 
 ## What's proved
 
