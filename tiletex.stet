@@ -141,7 +141,7 @@ fn Texture.nearest_anywhere(self, u: F64, v: F64) -> Colour {
 // `nearest`.
 pub simd fn Texture.bilinear(self, u: F64, v: F64) -> Colour {
   require u.is_finite(), v.is_finite()
-  tested claim result == @bilinear_anywhere(u, v)
+  claim result == @bilinear_anywhere(u, v)
   claim never allocates
   claim never panics
 
@@ -150,6 +150,14 @@ pub simd fn Texture.bilinear(self, u: F64, v: F64) -> Colour {
   (x, y) = (across >> weight_bits, down >> weight_bits)
   @prefetch_below(x, y)
   words = [@word_at(x, y), @word_at(x + 1, y), @word_at(x, y + 1), @word_at(x + 1, y + 1)]
+  proof address.ruler_agrees(@width, address.fraction(u))
+  proof address.ruler_agrees(@height, v)
+  prove sampler.corner_colours(words, slot_of(x, y)) == [
+    @stored_colour(x, y),
+    @stored_colour(x + 1, y),
+    @stored_colour(x, y + 1),
+    @stored_colour(x + 1, y + 1),
+  ]
   sampler.mix_tiles(words, slot_of(x, y), across & (full_weight - 1), down & (full_weight - 1))
 }
 

@@ -176,7 +176,6 @@ test "bilinear agrees with filtering a full decode" (
   }
 }
 
-// Stet can't generate a Texture to try its claims on, since its parts have to agree.
 test "nearest and bilinear are the same as their plain versions, at any point" (
   width: SmallSide,
   height: SmallSide,

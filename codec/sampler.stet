@@ -1,13 +1,19 @@
 // Mixes the four pixels at the corners of a square, which go row by row, and rounds only at the
 // end.
 
+part proofs/sampler
+
 import ./address { Weight, full_weight }
 import ./image { Colour }
-import ./tile { Slot, tile_pixels, tile_side }
+import ./tile { Slot, Tile, blend, endpoint_colour, tile_pixels, tile_side }
 
 const all_shares = full_weight * full_weight
 
 pub inline fn mix_colours(corners: [Colour; 4], across: Weight, down: Weight) -> Colour {
+  claim is_mix(result.red, corners.map(it => it.red), across, down)
+  claim is_mix(result.green, corners.map(it => it.green), across, down)
+  claim is_mix(result.blue, corners.map(it => it.blue), across, down)
+
   [a, b, c, d] = corners
   Colour(
     mix_channel([a.red, b.red, c.red, d.red], across, down),
@@ -16,9 +22,29 @@ pub inline fn mix_colours(corners: [Colour; 4], across: Weight, down: Weight) ->
   )
 }
 
+// Each corner counts by the area of the square that's opposite it, and a half rounds up.
+spec fn is_mix(mixed: u8, values: [u8], across: Weight, down: Weight) -> Bool {
+  require values.size == 4
+
+  total = (256 - across) * (256 - down) * values[0]
+    + across * (256 - down) * values[1]
+    + (256 - across) * down * values[2]
+    + across * down * values[3]
+  -32_768 < 65_536 * mixed - total <= 32_768
+}
+
 inline fn mix_channel(values: [u8; 4], across: Weight, down: Weight) -> u8 {
+  // Filtering never invents a value that's outside its corners' range.
+  claim min(min(values[0], values[1]), min(values[2], values[3])) <= result
+  claim result <= max(max(values[0], values[1]), max(values[2], values[3]))
+
   left = (full_weight - down) * values[0] + down * values[2]
   right = (full_weight - down) * values[1] + down * values[3]
+  spec least = min(min(values[0], values[1]), min(values[2], values[3]))
+  spec most = max(max(values[0], values[1]), max(values[2], values[3]))
+  proof lies_between(values[0], values[2], down, least, most)
+  proof lies_between(values[1], values[3], down, least, most)
+  proof lies_between(left, right, across, 256 * least, 256 * most)
   u8(((full_weight - across) * left + across * right + all_shares / 2) / all_shares)
 }
 
@@ -31,23 +57,113 @@ type Value = u16 where it <= 255
 // Each corner's word is its whole tile, and `slot` is where the top left corner is in its own.
 // In a `simd fn`, each loop here is a few instructions.
 pub inline fn mix_tiles(words: [u64; 4], slot: Slot, across: Weight, down: Weight) -> Colour {
+  claim result == mix_colours(corner_colours(words, slot), across, down)
+
+  values = read_corners(words, slot)
+  spec corners = corner_colours(words, slot)
+  prove lanes_from(values, 0) == [corners[0].red, corners[1].red, corners[2].red, corners[3].red]
+  prove lanes_from(values, 2)
+    == [corners[0].green, corners[1].green, corners[2].green, corners[3].green]
+  prove lanes_from(values, 4)
+    == [corners[0].blue, corners[1].blue, corners[2].blue, corners[3].blue]
+  mix_lanes(values, across, down)
+}
+
+// The four pixels, as a plain reading of their tiles gives them.
+pub spec fn corner_colours(words: [u64; 4], slot: Slot) -> [Colour; 4] {
+  [
+    Tile.from_word(words[0]).colour(corner_slot(slot, 0)),
+    Tile.from_word(words[1]).colour(corner_slot(slot, 1)),
+    Tile.from_word(words[2]).colour(corner_slot(slot, 2)),
+    Tile.from_word(words[3]).colour(corner_slot(slot, 3)),
+  ]
+}
+
+spec fn corner_slot(slot: Slot, corner: Corner) -> Slot {
+  (slot / 4 + corner / 2) % 4 * 4 + (slot % 4 + corner % 2) % 4
+}
+
+inline fn read_corners(words: [u64; 4], slot: Slot) -> Lanes<Value> {
+  claim every k in 0..16 { result[k] == lane_value(words, slot, k) }
+
   var shifted = [u64(0); 4]
   for corner in 0..4 {
+    invariant every done in 0..corner {
+      shifted[done] == words[done] >> (32 + 2 * corner_slot(slot, done))
+    }
+
     shifted[corner] = words[corner] >> Int(index_shifts[slot][corner])
   }
 
   indices = spread(shifted, 0, false)
-  (starts, ends) = (channels(spread(words, 0, true)), channels(spread(words, 2, true)))
+  (starts, ends) = (endpoint_values(words, 0), endpoint_values(words, 2))
 
   var values: Lanes<Value> = [0; 16]
-  for k in 0..16 { values[k] = lane_blend(starts[k], ends[k], indices[k] & 3) }
-  mix_across(mix_down(values, down_shares[down]), across_shares[across])
+  for k in 0..16 {
+    invariant every done in 0..k { values[done] == lane_value(words, slot, done) }
+
+    values[k] = lane_blend(starts[k], ends[k], indices[k] & 3)
+    spec word = words[corner_of(k)]
+    prove indices[k] == u16.wrap(word >> (32 + 2 * corner_slot(slot, corner_of(k))))
+    prove starts[k] == channel_of(endpoint_colour(u16.wrap(word)), k)
+    prove ends[k] == channel_of(endpoint_colour(u16.wrap(word >> 16)), k)
+    proof lane_is_read(
+      word,
+      corner_slot(slot, corner_of(k)),
+      k,
+      u8(starts[k]),
+      u8(ends[k]),
+      indices[k],
+      values[k],
+    )
+  }
+
+  values
+}
+
+inline fn endpoint_values(words: [u64; 4], low: Int) -> Lanes<Value> {
+  require 0 <= low <= 6
+  claim every k in 0..16 {
+    result[k] == channel_of(endpoint_colour(u16.wrap(words[corner_of(k)] >> (8 * low))), k)
+  } by bits
+
+  channels(spread(words, low, true))
+}
+
+inline fn mix_lanes(values: Lanes<Value>, across: Weight, down: Weight) -> Colour {
+  claim result.red == mix_channel(lanes_from(values, 0), across, down)
+  claim result.green == mix_channel(lanes_from(values, 2), across, down)
+  claim result.blue == mix_channel(lanes_from(values, 4), across, down)
+
+  columns = mix_down(values, down_shares[down])
+  prove every k in 0..8 {
+    down_shares[down].lanes[k + 8] == down and down_shares[down].lanes[k] == 256 - down
+  }
+
+  prove every k in 0..8 {
+    columns[k] + 0x8000 == (256 - down) * values[k] + down * values[k + 8]
+  }
+
+  prove every k in 0..3 {
+    mixed_pair(columns, across_shares[across], k)
+      == mix_channel(lanes_from(values, 2 * k), across, down)
+  } by {
+    prove across_shares[across][2 * k] == 256 - across
+      and across_shares[across][2 * k + 1] == across
+    pair_is_mixed(columns, across_shares[across], k, lanes_from(values, 2 * k), across, down)
+  }
+
+  mix_across(columns, across_shares[across])
 }
 
 // Gives each lane two bytes of its corner's word: the one at `low`, and the next. If `swaps_blue`,
 // a blue lane gets them the other way round.
 inline fn spread(words: [u64; 4], low: Int, swaps_blue: Bool) -> Lanes<u16> {
   require 0 <= low <= 6
+  claim every k in 0..16 {
+    pair = u16.wrap(words[corner_of(k)] >> (8 * low))
+    result[k] == if swaps_blue and k % 8 / 2 == 2 { pair.rotate_right(8) } else { pair }
+  } by bits
 
   var bytes = [u8(0); 32], picked = [u8(0); 32], lanes = [u16(0); 16]
   for corner in 0..4 {
@@ -81,6 +197,11 @@ fn by_channel(red: u16, green: u16, blue: u16) -> Lanes<u16> {
 }
 
 inline fn channels(endpoints: Lanes<u16>) -> Lanes<Value> {
+  claim every k in 0..16 {
+    endpoint = if k % 8 / 2 == 2 { endpoints[k].rotate_right(8) } else { endpoints[k] }
+    result[k] == channel_of(endpoint_colour(endpoint), k)
+  } by bits
+
   var values: Lanes<Value> = [0; 16]
   for k in 0..16 {
     values[k] = u16((u32(endpoints[k] & masks[k]) * u32(scales[k])) >> 16)
@@ -92,6 +213,7 @@ inline fn channels(endpoints: Lanes<u16>) -> Lanes<Value> {
 // 10,922 / 32,768 is near enough to a third.
 inline fn lane_blend(start: Value, end: Value, index: u16) -> Value {
   require index <= 3
+  claim result == blend(u8(start), u8(end), index)
 
   step = i32(i16(end) - i16(start)) * i32(i16(index * 10_922))
   u16(i16(start) + i16((step + 0x4000) >> 15))
@@ -103,8 +225,20 @@ data DownShares { lanes: Lanes<u16> }
 
 type AcrossShare = i16 where 0 <= it <= full_weight
 
-const down_shares = all_down_shares()
-const across_shares = all_across_shares()
+type DownTable = [DownShares; full_weight]
+  where every down in 0..full_weight {
+    every k in 0..8 { it[down].lanes[k + 8] == down }
+  }
+
+type AcrossTable = [[AcrossShare; 8]; full_weight]
+  where every across in 0..full_weight {
+    every k in 0..4 {
+      it[across][2 * k] == full_weight - across and it[across][2 * k + 1] == across
+    }
+  }
+
+const down_shares: DownTable = all_down_shares()
+const across_shares: AcrossTable = all_across_shares()
 
 fn all_down_shares() -> [DownShares; full_weight] {
   var table = [shares_down(0); full_weight]
@@ -131,6 +265,10 @@ fn all_across_shares() -> [[AcrossShare; 8]; full_weight] {
 
 // Returns each column's mix less 2^15, since the next step multiplies signed numbers.
 inline fn mix_down(values: Lanes<Value>, shares: DownShares) -> [i16; 8] {
+  claim every k in 0..8 {
+    result[k] + 0x8000 == values[k] * shares.lanes[k] + values[k + 8] * shares.lanes[k + 8]
+  }
+
   var weighted = [u16(0); 16], columns = [i16(0); 8]
   for k in 0..16 { weighted[k] = values[k] * shares.lanes[k] }
   prove every k in 0..16 { weighted[k] <= 255 * shares.lanes[k] }
@@ -142,6 +280,11 @@ inline fn mix_down(values: Lanes<Value>, shares: DownShares) -> [i16; 8] {
 }
 
 inline fn mix_across(columns: [i16; 8], shares: [AcrossShare; 8]) -> Colour {
+  proved require every k in 0..4 { shares[2 * k] + shares[2 * k + 1] == full_weight }
+  claim result.red == mixed_pair(columns, shares, 0) % 256
+  claim result.green == mixed_pair(columns, shares, 1) % 256
+  claim result.blue == mixed_pair(columns, shares, 2) % 256
+
   var totals = [i32(0); 4], bytes = [u8(0); 16]
   for k in 0..4 {
     mixed =
@@ -159,8 +302,15 @@ inline fn mix_across(columns: [i16; 8], shares: [AcrossShare; 8]) -> Colour {
 
 type Shift = u64 where it < 64
 
+type ShiftTable = [[Shift; 4]; tile_pixels]
+  where every slot in 0..16 {
+    every corner in 0..4 {
+      it[slot][corner] == 32 + 2 * ((slot / 4 + corner / 2) % 4 * 4 + (slot % 4 + corner % 2) % 4)
+    }
+  }
+
 // For each slot of the top left corner, where each corner's index is in its tile's word.
-const index_shifts = all_index_shifts()
+const index_shifts: ShiftTable = all_index_shifts()
 
 fn all_index_shifts() -> [[Shift; 4]; tile_pixels] {
   var shifts: [[Shift; 4]; tile_pixels] = [[0; 4]; tile_pixels]
