@@ -10,7 +10,7 @@ import ./codec/image
 import ./codec/lookup
 import ./codec/refit { fit_tile }
 import ./codec/sampler
-import ./codec/strip/decoding { decode_strip }
+import ./codec/strip/decoding { decode_strip, strip_colour }
 import ./codec/strip/pixels { Strip }
 import ./codec/strip/refits { fit_strip }
 import ./codec/strip/vectors { lanes, strip_width }
@@ -180,7 +180,7 @@ fn Texture.bilinear_anywhere(self, u: F64, v: F64) -> Colour {
 // Decodes the whole map, on all cores, into six times the memory.
 pub fn Texture.decode(self) -> Image {
   claim result.width == @width and result.height == @height
-  tested claim every y in 0..@height {
+  claim every y in 0..@height {
     every x in 0..@width { result.pixel(x, y) == @pixel(x, y) }
   }
 
@@ -188,10 +188,16 @@ pub fn Texture.decode(self) -> Image {
 
   var pixels = List.filled(@width * @height, image.black)
   band_size = tile_side * @width
-  pixels.parallel_chunks(
-    band_size,
-    (offset, edit band) => @decode_band(edit band, offset / band_size),
-  )
+  pixels.parallel_chunks(band_size, (offset, edit band) => {
+    invariant every y in 0..@height {
+      every x in 0..@width {
+        if y / 4 * band_size < offset { pixels[y * @width + x] == @stored_colour(x, y) }
+      }
+    }
+
+    @decode_band(edit band, offset / band_size)
+  })
+
   Image { width: @width, height: @height, pixels }
 }
 
@@ -199,23 +205,70 @@ pub fn Texture.decode(self) -> Image {
 fn Texture.decode_band(self, edit band: [Colour], row: Int) {
   require 0 <= row < tiles_along(@height),
     band.size == min(tile_side, @height - row * tile_side) * @width
+  claim @is_decoded(band, row, @width)
 
   rows = min(tile_side, @height - row * tile_side)
   tiles = @tiles.chunk(row, tiles_along(@width) * tile_bytes)
   strip_count = if rows == tile_side { @width / strip_width } else { 0 }
   for number in 0..strip_count {
-    decode_strip(tiles.chunk(number, lanes * tile_bytes), edit band[number * strip_width..], @width)
+    invariant @is_decoded(band, row, 64 * number)
+
+    spec before = band
+    stored = tiles.chunk(number, lanes * tile_bytes)
+    decode_strip(stored, edit band[number * strip_width..], @width)
+    prove every down in 0..4 {
+      every x in 0..64 * number { band[down * @width + x] == before[down * @width + x] }
+    } by {
+      cases down
+    }
+
+    prove every down in 0..4 {
+      every x in 64 * number..64 * number + 64 {
+        band[down * @width + x] == @stored_colour(x, 4 * row + down)
+      }
+    } by {
+      prove band[down * @width + x] == strip_colour(stored, x - 64 * number, down)
+      prove stored.load_le64((x - 64 * number) / 4 * 8)
+        == @tiles.load_le64((row * tiles_along(@width) + x / 4) * 8)
+    }
   }
 
   for column in strip_count * lanes..tiles_along(@width) {
+    invariant @is_decoded(band, row, min(4 * column, @width))
+
     left = column * tile_side
     stored = @tile_at(column, row)
     palette = stored.endpoints.palette()
     for down in 0..rows {
+      invariant every line in 0..rows {
+        every x in 0..min(left + if line < down { 4 } else { 0 }, @width) {
+          band[line * @width + x] == @stored_colour(x, 4 * row + line)
+        }
+      }
+
       for across in 0..min(tile_side, @width - left) {
+        invariant every line in 0..rows {
+          every x in 0..min(
+            left + if line < down { 4 } else if line == down { across } else { 0 },
+            @width,
+          ) {
+            band[line * @width + x] == @stored_colour(x, 4 * row + line)
+          }
+        }
+
+        prove palette[stored.index(down * tile_side + across)]
+          == @stored_colour(left + across, 4 * row + down)
         band[down * @width + left + across] = palette[stored.index(down * tile_side + across)]
       }
     }
+  }
+}
+
+// Whether each of a band's lines is right, up to a column.
+spec fn Texture.is_decoded(self, band: [Colour], row: Int, columns: Int) -> Bool {
+  rows = min(4, @height - 4 * row)
+  0 <= row and columns <= @width and band.size == rows * @width and every down in 0..rows {
+    every x in 0..columns { band[down * @width + x] == @stored_colour(x, 4 * row + down) }
   }
 }
 

@@ -1,5 +1,7 @@
 // Colours and endpoints, with one in each lane.
 
+import ../tile { BlendIndex, Endpoints, blend, endpoint_colour }
+import ../image { Colour }
 import ./vectors { Lane, Pairs, Row, halves, lanes, pair_sum, set_pairs }
 
 // Red, green or blue.
@@ -40,6 +42,30 @@ pub inline fn Colours.square(self, lane: Lane) -> i32 {
     + pair_sum(lane, k => i32(@blue[k]) * i32(@blue[k]))
 }
 
+pub spec fn value_of(colour: Colour, channel: Channel) -> u8 {
+  if channel == 0 { colour.red } else if channel == 1 { colour.green } else { colour.blue }
+}
+
+// One channel of one of the four colours that a lane's endpoints give.
+pub spec fn blend_of(endpoints: u32, index: BlendIndex, channel: Channel) -> u8 {
+  opaque
+
+  value_of(
+    Endpoints { start: u16.wrap(endpoints), end: u16(endpoints >> 16) }.colour(index),
+    channel,
+  )
+}
+
+pub proof fn blends_are_plain(endpoints: Row<u32>, channel: Channel) {
+  spec outer = outer_blends(endpoints, channel)
+  claim every lane in 0..16 {
+    outer[2 * lane] == blend_of(endpoints[lane], 0, channel)
+      and inner_blends(outer)[2 * lane] == blend_of(endpoints[lane], 1, channel)
+      and inner_blends(outer)[2 * lane + 1] == blend_of(endpoints[lane], 2, channel)
+      and outer[2 * lane + 1] == blend_of(endpoints[lane], 3, channel)
+  }
+}
+
 pub inline fn top_level(channel: Channel) -> u16 {
   if channel == 1 { 63 } else { 31 }
 }
@@ -58,6 +84,11 @@ pub inline fn expand(level: u16, channel: Channel) -> Value {
 
 // One channel of both endpoints, which are the blends at indices 0 and 3.
 pub inline fn outer_blends(endpoints: Row<u32>, channel: Channel) -> Pairs<Value> {
+  claim every lane in 0..16 {
+    result[2 * lane] == value_of(endpoint_colour(u16.wrap(endpoints[lane])), channel)
+      and result[2 * lane + 1] == value_of(endpoint_colour(u16(endpoints[lane] >> 16)), channel)
+  } by bits
+
   packed = halves(endpoints)
   var outer: Pairs<Value> = [0; 2 * lanes]
   for k in 0..2 * lanes {
@@ -69,6 +100,11 @@ pub inline fn outer_blends(endpoints: Row<u32>, channel: Channel) -> Pairs<Value
 
 // From one channel's blends at indices 0 and 3, returns the ones at 1 and 2.
 pub inline fn inner_blends(outer: Pairs<Value>) -> Pairs<Value> {
+  claim every lane in 0..16 {
+    result[2 * lane] == blend(u8(outer[2 * lane]), u8(outer[2 * lane + 1]), 1)
+      and result[2 * lane + 1] == blend(u8(outer[2 * lane]), u8(outer[2 * lane + 1]), 2)
+  }
+
   var opposite: Pairs<Value> = [0; 2 * lanes], inner: Pairs<Value> = [0; 2 * lanes]
   set_pairs(edit opposite, lane => outer[2 * lane + 1], lane => outer[2 * lane])
   for k in 0..2 * lanes {

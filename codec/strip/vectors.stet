@@ -51,6 +51,7 @@ pub inline fn joined(pairs: Pairs<u16>) -> Row<u32> {
 // Gives each pixel of a line the byte of its tile's indices that its own two bits are in.
 pub inline fn index_line(indices: Row<u32>, down: Int) -> Line<u8> {
   require 0 <= down < tile_side
+  claim every x in 0..strip_width { result[x] == u8.wrap(indices[x / 4] >> (8 * down)) }
 
   var line = [u8(0); strip_width]
   for lane in 0..lanes {
