@@ -1,6 +1,6 @@
 // The pixels that one tile has to stand for, and the best indices for them.
 
-import ./image { Colour }
+import ./image { Colour, black }
 import ./tile { Endpoints, Slot, Tile, tile_pixels, tile_side }
 
 // How many of a tile's columns or rows are inside the image.
@@ -16,6 +16,12 @@ pub type Block {
 pub data Fit { tile: Tile, error: Int }
 
 pub inline fn Block.new(columns: Extent, rows: Extent, colour_at: fn(Int, Int) -> Colour) -> Block {
+  claim every slot in 0..16 {
+    is_in_image = slot % 4 < columns and slot / 4 < rows
+    result.is_inside[slot] == is_in_image
+      and result.colour(slot) == if is_in_image { colour_at(slot % 4, slot / 4) } else { black }
+  }
+
   var channels = [[u8(0); tile_pixels]; 3], is_inside = [false; tile_pixels]
   for down in 0..rows {
     for across in 0..columns {
@@ -40,7 +46,7 @@ pub spec fn Block.error(self, stored: Tile) -> Int {
   range_list(0, tile_pixels).sum(slot => @pixel_error(stored, slot))
 }
 
-spec fn Block.pixel_error(self, stored: Tile, slot: Int) -> Int {
+pub spec fn Block.pixel_error(self, stored: Tile, slot: Int) -> Int {
   if 0 <= slot < tile_pixels and @is_inside[slot] {
     squared_error(@colour(slot), stored.colour(slot))
   } else {
@@ -48,7 +54,27 @@ spec fn Block.pixel_error(self, stored: Tile, slot: Int) -> Int {
   }
 }
 
-spec fn squared_error(a: Colour, b: Colour) -> Int {
+// The error that's left when each pixel has the nearest of the endpoints' four colours.
+pub spec fn Block.least_error(self, endpoints: Endpoints) -> Int {
+  range_list(0, tile_pixels).sum(slot => @least_pixel_error(endpoints, slot))
+}
+
+pub spec fn Block.least_pixel_error(self, endpoints: Endpoints, slot: Int) -> Int {
+  if 0 <= slot < tile_pixels and @is_inside[slot] {
+    nearest_error(@colour(slot), endpoints.palette())
+  } else {
+    0
+  }
+}
+
+pub spec fn nearest_error(colour: Colour, palette: [Colour; 4]) -> Int {
+  min(
+    min(squared_error(colour, palette[0]), squared_error(colour, palette[1])),
+    min(squared_error(colour, palette[2]), squared_error(colour, palette[3])),
+  )
+}
+
+pub spec fn squared_error(a: Colour, b: Colour) -> Int {
   square(a.red - b.red) + square(a.green - b.green) + square(a.blue - b.blue)
 }
 
@@ -58,6 +84,7 @@ spec fn square(n: Int) -> Int { n * n }
 // outside the image gets index 0.
 pub simd fn Block.choose_indices(self, endpoints: Endpoints) -> Fit {
   claim result.error == @error(result.tile)
+  claim result.tile.endpoints == endpoints and result.error == @least_error(endpoints)
 
   palette = endpoints.palette()
   var scores = [u32(0); tile_pixels]
@@ -71,10 +98,12 @@ pub simd fn Block.choose_indices(self, endpoints: Endpoints) -> Fit {
   chosen = Tile { endpoints, indices: pack_indices(scores) }
   prove every slot in 0..tile_pixels { chosen.colour(slot) == palette[scores[slot] & 3] }
   prove every slot in 0..tile_pixels { @pixel_error(chosen, slot) == scores[slot] >> 2 }
+  prove every slot in 0..tile_pixels { @least_pixel_error(endpoints, slot) == scores[slot] >> 2 }
 
   var error: u32 = 0
   for slot in 0..tile_pixels {
     invariant error == range_list(0, slot).sum(done => @pixel_error(chosen, done))
+    invariant error == range_list(0, slot).sum(done => @least_pixel_error(endpoints, done))
 
     error += scores[slot] >> 2
   }
@@ -85,6 +114,7 @@ pub simd fn Block.choose_indices(self, endpoints: Endpoints) -> Fit {
 // A score is a distance with its index in the low two bits, so one minimum finds both.
 inline fn best_score(colour: Colour, palette: [Colour; 4]) -> u32 {
   claim result >> 2 == squared_error(colour, palette[result & 3]) and result < 1 << 20
+  claim result >> 2 == nearest_error(colour, palette)
 
   near_start = min(distance(colour, palette[0]) * 4, distance(colour, palette[1]) * 4 + 1)
   near_end = min(distance(colour, palette[2]) * 4 + 2, distance(colour, palette[3]) * 4 + 3)
@@ -93,7 +123,9 @@ inline fn best_score(colour: Colour, palette: [Colour; 4]) -> u32 {
 
 spec fn Block.is_true_score(self, slot: Slot, palette: [Colour; 4], score: u32) -> Bool {
   if not @is_inside[slot] { return score == 0 }
-  score < 1 << 20 and score >> 2 == squared_error(@colour(slot), palette[score & 3])
+  score < 1 << 20
+    and score >> 2 == squared_error(@colour(slot), palette[score & 3])
+    and score >> 2 == nearest_error(@colour(slot), palette)
 }
 
 inline fn pack_indices(scores: [u32; tile_pixels]) -> u32 {

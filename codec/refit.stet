@@ -12,8 +12,15 @@ pub const max_refits = 8
 // A total for each index: of the pixels that have it, or of one of their channels.
 type Totals = [u16; 4]
 
+// The rule for every tile that's stored. Its first guess gives each pixel the nearest blend.
+pub spec fn is_no_worse_than_guess(pixels: Block, stored: Tile) -> Bool {
+  opaque
+
+  pixels.error(stored) <= pixels.least_error(first_guess(pixels))
+}
+
 pub fn fit_tile(pixels: Block) -> Tile {
-  claim pixels.error(result) <= pixels.error(pixels.choose_indices(first_guess(pixels)).tile)
+  claim is_no_worse_than_guess(pixels, result)
 
   var best = pixels.choose_indices(first_guess(pixels))
 
