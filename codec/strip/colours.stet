@@ -17,6 +17,10 @@ pub data Axes { red_green: Pairs<i16> = [0; 2 * lanes], blue: Pairs<i16> = [0; 2
 pub type Offset = i32 where -(1 << 24) < it < 1 << 24
 
 pub inline fn Colours.of(value: pure fn(Channel, Lane) -> Value) -> Colours {
+  claim every lane in 0..lanes {
+    result.holds(lane, Colour(u8(value(0, lane)), u8(value(1, lane)), u8(value(2, lane))))
+  }
+
   var made = Colours {}
   set_pairs(edit made.red_green, lane => value(0, lane), lane => value(1, lane))
   set_pairs(edit made.blue, lane => value(2, lane), _ => 0)
@@ -24,10 +28,25 @@ pub inline fn Colours.of(value: pure fn(Channel, Lane) -> Value) -> Colours {
 }
 
 pub inline fn Axes.of(weight: pure fn(Channel, Lane) -> i16) -> Axes {
+  claim every lane in 0..lanes {
+    result.holds(lane, weight(0, lane), weight(1, lane), weight(2, lane))
+  }
+
   var made = Axes {}
   set_pairs(edit made.red_green, lane => weight(0, lane), lane => weight(1, lane))
   set_pairs(edit made.blue, lane => weight(2, lane), _ => 0)
   made
+}
+
+pub spec fn Colours.holds(self, lane: Lane, colour: Colour) -> Bool {
+  @red_green[2 * lane] == colour.red
+    and @red_green[2 * lane + 1] == colour.green
+    and @blue[2 * lane] == colour.blue
+    and @blue[2 * lane + 1] == 0
+}
+
+pub spec fn Axes.holds(self, lane: Lane, red: Int, green: Int, blue: Int) -> Bool {
+  @red_green[2 * lane] == red and @red_green[2 * lane + 1] == green and @blue[2 * lane] == blue
 }
 
 // Adds a colour's dot product with its axis to `from`, which costs nothing more.
@@ -46,14 +65,15 @@ pub spec fn value_of(colour: Colour, channel: Channel) -> u8 {
   if channel == 0 { colour.red } else if channel == 1 { colour.green } else { colour.blue }
 }
 
+pub spec fn unpacked(endpoints: u32) -> Endpoints {
+  Endpoints { start: u16.wrap(endpoints), end: u16(endpoints >> 16) }
+}
+
 // One channel of one of the four colours that a lane's endpoints give.
 pub spec fn blend_of(endpoints: u32, index: BlendIndex, channel: Channel) -> u8 {
   opaque
 
-  value_of(
-    Endpoints { start: u16.wrap(endpoints), end: u16(endpoints >> 16) }.colour(index),
-    channel,
-  )
+  value_of(unpacked(endpoints).colour(index), channel)
 }
 
 pub proof fn blends_are_plain(endpoints: Row<u32>, channel: Channel) {

@@ -3,7 +3,7 @@ import ../flat { flat_endpoints }
 import ../guess { first_guess }
 import ../helpers { any_pixels, block_of }
 import ../refit
-import ../tile { Endpoints, Tile }
+import ../tile { Endpoints }
 
 fn strip_of(tiles: [[Colour; 16]]) -> Strip {
   var strip = Strip()
