@@ -17,6 +17,9 @@ pub type Slot = Int where 0 <= it < tile_pixels
 pub type PixelCount = Int where 0 <= it <= tile_pixels
 pub type BlendIndex = Int where 0 <= it <= 3
 
+// Red, green or blue.
+pub type Channel = Int where 0 <= it < 3
+
 // How many bits an endpoint has for one channel, and the number that they hold.
 pub type Depth = Int where 5 <= it <= 6
 pub type Level = Int where 0 <= it < 64

@@ -1,11 +1,9 @@
 // Colours and endpoints, with one in each lane.
 
-import ../tile { BlendIndex, Endpoints, blend, endpoint_colour }
+import ../tile { BlendIndex, Channel, Endpoints, blend, endpoint_colour }
 import ../image { Colour }
 import ./vectors { Lane, Pairs, Row, halves, lanes, pair_sum, set_pairs }
 
-// Red, green or blue.
-pub type Channel = Int where 0 <= it < 3
 pub type Value = i16 where 0 <= it <= 255
 
 // Blue is paired with 0.

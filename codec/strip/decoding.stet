@@ -4,8 +4,8 @@ part proofs/decoding
 
 import cpu/simd512
 import ../image { Colour }
-import ../tile { Tile, tile_bytes, tile_side }
-import ./colours { Channel, blend_of, blends_are_plain, inner_blends, outer_blends }
+import ../tile { Channel, Tile, tile_bytes, tile_side }
+import ./colours { blend_of, blends_are_plain, inner_blends, outer_blends }
 import ./vectors { Line, Row, index_line, lanes, strip_width }
 
 // Writes four lines of pixels, which start `stride` apart.

@@ -1,8 +1,8 @@
 // Finds the endpoints that best suit a strip's indices. Each step is taken for all three channels
 // before the next, so that the processor has other work while it waits for one of them.
 
-import ../tile { tile_pixels, tile_side }
-import ./colours { Channel, Value, expand, inner_blends, level_shift, top_level }
+import ../tile { Channel, tile_pixels, tile_side }
+import ./colours { Value, expand, inner_blends, level_shift, top_level }
 import ./pixels { Fits, Strip, Total }
 import ./vectors {
   Pairs, Plane, Row, index_line, joined, lanes, line_sum, pair_sum, plane_sum, set_pairs,

@@ -5,10 +5,8 @@ part proofs/pixels
 import cpu/simd512
 import ../block { Block, nearest_error, squared_error }
 import ../image { Colour }
-import ../tile { Endpoints, Slot, Tile, tile_pixels, tile_side }
-import ./colours {
-  Axes, Channel, Colours, blend_of, blends_are_plain, inner_blends, outer_blends, unpacked,
-}
+import ../tile { Channel, Endpoints, Slot, Tile, tile_pixels, tile_side }
+import ./colours { Axes, Colours, blend_of, blends_are_plain, inner_blends, outer_blends, unpacked }
 import ./vectors { Lane, Plane, Row, lanes, plane_sum, strip_width }
 
 pub type Total = i32 where 0 <= it <= 255 * tile_pixels

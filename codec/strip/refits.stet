@@ -2,9 +2,8 @@
 
 import ../block { Block }
 import ../image { Colour }
-import ../refit { fit_tile, max_refits }
+import ../refit { fit_tile, is_no_worse_than_guess, max_refits }
 import ../tile { Tile }
-import ./colours { unpacked }
 import ./guesses { first_guesses, flat_guesses }
 import ./least_squares { has_line, refit_endpoints }
 import ./pixels { Fits, Strip }
@@ -25,8 +24,7 @@ spec fn fit_lines(lines: Plane<Colour>) -> Row<u64> {
 // Returns each tile's word.
 pub simd fn fit_strip(strip: Strip) -> Row<u64> {
   claim every lane in 0..lanes {
-    strip.block(lane).error(Tile.from_word(result[lane]))
-      <= strip.block(lane).least_error(unpacked(first_guesses(strip)[lane]))
+    is_no_worse_than_guess(strip.block(lane), Tile.from_word(result[lane]))
   }
 
   var best = strip.choose_indices(first_guesses(strip))

@@ -40,6 +40,10 @@ pub inline fn halves(words: Row<u32>) -> Pairs<u16> {
 }
 
 pub inline fn joined(pairs: Pairs<u16>) -> Row<u32> {
+  claim every lane in 0..lanes {
+    u16.wrap(result[lane]) == pairs[2 * lane] and result[lane] >> 16 == pairs[2 * lane + 1]
+  }
+
   var words = [u32(0); lanes]
   for lane in 0..lanes {
     words[lane] = u32(pairs[2 * lane]) | (u32(pairs[2 * lane + 1]) << 16)
