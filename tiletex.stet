@@ -4,15 +4,14 @@
 pub module
 
 import ./codec/address { Ruler, full_weight, weight_bits }
-import ./codec/block { Block }
+import ./codec/block { block_in }
 import ./codec/header { Header, header_bytes, tiles_along }
 import ./codec/image
 import ./codec/lookup
-import ./codec/refit { fit_tile }
+import ./codec/refit { is_no_worse_than_guess }
+import ./codec/rows { encode_row, is_block_at, is_fitted }
 import ./codec/sampler
 import ./codec/strip/decoding { decode_strip, strip_colour }
-import ./codec/strip/pixels { Strip }
-import ./codec/strip/refits { fit_strip }
 import ./codec/strip/vectors { lanes, strip_width }
 import ./codec/tile { Slot, Tile, tile_bytes, tile_side }
 
@@ -24,7 +23,30 @@ pub type Malformed = header.Malformed
 // Compresses an image, on all cores. The same image always gives the same bytes.
 pub fn encode(source: Image) -> List<u8> {
   claim result.size == 16 + 8 * source.width.ceil_div(4) * source.height.ceil_div(4)
+  claim adds_up(result)
+    and result.load_le32(8) == source.width
+    and result.load_le32(12) == source.height
+  claim every row in 0..source.height.ceil_div(4) {
+    every column in 0..source.width.ceil_div(4) {
+      word = result.load_le64(16 + 8 * (row * source.width.ceil_div(4) + column))
+      is_no_worse_than_guess(block_in(source, column, row), Tile.from_word(word))
+    }
+  }
+
   claim never panics
+
+  prove every row in 0..source.height.ceil_div(4) {
+    every column in 0..source.width.ceil_div(4) {
+      is_block_at(
+        block_in(source, column, row),
+        source.width,
+        source.height,
+        column,
+        row,
+        (x, y) => source.pixel(x, y),
+      )
+    }
+  }
 
   encode_by(source.width, source.height, (x, y) => source.pixel(x, y))
 }
@@ -34,33 +56,37 @@ pub fn encode(source: Image) -> List<u8> {
 pub fn encode_by(width: Side, height: Side, colour_at: pure fn(Int, Int) -> Colour) -> List<u8> {
   require width * height <= image.max_pixels
   claim result.size == 16 + 8 * width.ceil_div(4) * height.ceil_div(4)
+  claim adds_up(result) and result.load_le32(8) == width and result.load_le32(12) == height
+  claim every row in 0..height.ceil_div(4) {
+    every column in 0..width.ceil_div(4) {
+      word = result.load_le64(16 + 8 * (row * width.ceil_div(4) + column))
+      is_fitted(word, width, height, column, row, colour_at)
+    }
+  }
 
   head = Header { width, height }
   var stored = List.filled(header_bytes + head.tile_count() * tile_bytes, u8(0))
   head.write(edit stored)
 
   row_bytes = tiles_along(width) * tile_bytes
-  stored[header_bytes..].parallel_chunks(row_bytes, (offset, edit row) => {
-    top = offset / row_bytes * tile_side
-    rows = min(tile_side, height - top)
-    strip_count = if rows == tile_side { width / strip_width } else { 0 }
-    if strip_count > 0 {
-      var strip = Strip()
-      for number in 0..strip_count {
-        left = number * strip_width
-        strip.load((across, down) => colour_at(left + across, top + down))
-        edit part = row.chunk(number, lanes * tile_bytes)
-        for lane, word in fit_strip(strip) { part.store_le64(lane * tile_bytes, word) }
+  edit tiles = stored[header_bytes..]
+  tiles.parallel_chunks(row_bytes, (offset, edit part) => {
+    invariant every row in 0..tiles_along(height) {
+      every column in 0..tiles_along(width) {
+        if row * row_bytes < offset {
+          is_fitted(
+            tiles.load_le64(row * row_bytes + 8 * column),
+            width,
+            height,
+            column,
+            row,
+            colour_at,
+          )
+        }
       }
     }
 
-    // The few tiles at the edges that don't make up a strip are fitted one at a time.
-    for column in strip_count * lanes..row.size / tile_bytes {
-      left = column * tile_side
-      columns = min(tile_side, width - left)
-      pixels = Block(columns, rows, (across, down) => colour_at(left + across, top + down))
-      row.store_le64(column * tile_bytes, fit_tile(pixels).word())
-    }
+    encode_row(edit part, width, height, offset / row_bytes, colour_at)
   })
 
   stored

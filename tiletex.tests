@@ -1,4 +1,6 @@
 import random
+import ./codec/block { Block }
+import ./codec/refit { fit_tile }
 
 const red = Colour(255, 0, 0)
 const green = Colour(0, 255, 0)

@@ -1,6 +1,6 @@
 // The pixels that one tile has to stand for, and the best indices for them.
 
-import ./image { Colour, black }
+import ./image { Colour, Image, black }
 import ./tile { Endpoints, Slot, Tile, tile_pixels, tile_side }
 
 // How many of a tile's columns or rows are inside the image.
@@ -35,6 +35,41 @@ pub inline fn Block.new(columns: Extent, rows: Extent, colour_at: fn(Int, Int) -
   }
 
   Block { channels, is_inside }
+}
+
+// The pixels of one tile of an image.
+pub spec fn block_in(source: Image, column: Size, row: Size) -> Block {
+  opaque
+
+  require 4 * column < source.width, 4 * row < source.height
+  claim every slot in 0..16 {
+    (x, y) = (4 * column + slot % 4, 4 * row + slot / 4)
+    result.is_inside[slot] == (x < source.width and y < source.height)
+      and result.colour(slot) == pixel_or_black(source, x, y)
+  }
+
+  var channels = [[u8(0); 16]; 3], is_inside = [false; 16]
+  for slot in 0..16 {
+    invariant every done in 0..slot {
+      (x, y) = (4 * column + done % 4, 4 * row + done / 4)
+      is_inside[done] == (x < source.width and y < source.height)
+        and Colour(channels[0][done], channels[1][done], channels[2][done])
+          == pixel_or_black(source, x, y)
+    }
+
+    (x, y) = (4 * column + slot % 4, 4 * row + slot / 4)
+    colour = pixel_or_black(source, x, y)
+    channels[0][slot] = colour.red
+    channels[1][slot] = colour.green
+    channels[2][slot] = colour.blue
+    is_inside[slot] = x < source.width and y < source.height
+  }
+
+  Block { channels, is_inside }
+}
+
+spec fn pixel_or_black(source: Image, x: Int, y: Int) -> Colour {
+  if 0 <= x < source.width and 0 <= y < source.height { source.pixel(x, y) } else { black }
 }
 
 pub inline fn Block.colour(self, slot: Slot) -> Colour {
@@ -141,4 +176,12 @@ inline fn distance(a: Colour, b: Colour) -> i32 {
   green = i32(a.green) - i32(b.green)
   blue = i32(a.blue) - i32(b.blue)
   red * red + green * green + blue * blue
+}
+
+pub proof fn same_pixels(a: Block, b: Block) {
+  require every slot in 0..16 {
+    a.is_inside[slot] == b.is_inside[slot] and a.colour(slot) == b.colour(slot)
+  }
+
+  claim a == b
 }

@@ -63,6 +63,8 @@ pub fn Header.read(stored: [u8]) -> Header fails Malformed {
 
 pub fn Header.write(self, edit stored: [u8]) {
   require stored.size >= header_bytes
+  claim stored.starts_with("tiletex") and stored[7] == 1
+  claim stored.load_le32(8) == @width and stored.load_le32(12) == @height
 
   stored[..7].copy_from(magic)
   stored[7] = version
