@@ -32,10 +32,8 @@ pub fn Strip.new() -> Strip { Strip {} }
 
 // If `colour_at` is simple, such as a read from an image, it runs in vectors too.
 pub simd fn Strip.load(edit self, colour_at: fn(Int, Int) -> Colour) {
-  claim every lane in 0..lanes {
-    every slot in 0..16 {
-      @colour(lane, slot) == colour_at(4 * lane + slot % 4, slot / 4)
-    }
+  claim every down in 0..4 {
+    every x in 0..64 { pixel_in(@planes, x, down) == colour_at(x, down) }
   }
 
   simd512.enable()
@@ -118,7 +116,7 @@ spec fn is_slot(colours: Colours, planes: [Plane<u8>; 3], slot: Slot) -> Bool {
   }
 }
 
-spec fn pixel_in(planes: [Plane<u8>; 3], x: Int, down: Int) -> Colour {
+pub spec fn pixel_in(planes: [Plane<u8>; 3], x: Int, down: Int) -> Colour {
   require 0 <= x < 64, 0 <= down < 4
 
   Colour(planes[0][down][x], planes[1][down][x], planes[2][down][x])
