@@ -1,0 +1,59 @@
+#!/bin/sh
+# On any number of cores, a map encodes to the same bytes and decodes to the same pixels, and
+# `encode_by` asks for each of its pixels once, and for no others.
+#
+# `colour_at` is pure, so only `trace` can show its calls. A release refuses `trace`, which is why
+# the program is written here.
+set -eu
+
+mkdir -p tmp
+folder=$(mktemp -d tmp/cores.XXXXXX)
+trap 'rm -rf "$folder"' EXIT
+
+cat > "$folder/main.stet" <<'END'
+import codec
+import sha256
+import tiletex { Colour }
+
+fn noise(x: Int, y: Int) -> Colour {
+  bits = (u64(x) *% 2_654_435_761 +% u64(y) *% 40_503 +% 1).rotate_right(7) *% 0x9e37_79b9_7f4a_7c15
+  grain = Int(bits >> 40) & [0x03_03_03, 0x1f_1f_1f, 0xff_ff_ff][y / 8 % 3]
+  Colour(u8.wrap(x + (grain >> 16)), u8.wrap(y + (grain >> 8)), u8.wrap(grain))
+}
+
+fn main() {
+  numbers = Env.args().filter_map(arg => arg.to_int())
+  if numbers is [width, height] {
+    _ = tiletex.encode_by(width, height, (x, y) => {
+      trace("asked {x} {y};")
+      noise(x, y)
+    })
+
+    return
+  }
+
+  stored = tiletex.encode_by(2053, 1027, noise)
+  pixels = tiletex.open(stored).decode().pixels
+  var bytes = copy stored
+  for colour in pixels { bytes.extend([colour.red, colour.green, colour.blue]) }
+  Console.print(codec.hex(sha256.sha256(bytes)))
+}
+END
+stet build "$folder/main.stet" -o "$folder/main"
+
+# This only changes if the encoder is meant to choose other tiles.
+digest=5b443df6ec72278c5d5232b95cd0f2b24e43748af61a3988307b68ac791f2298
+
+for cores in 1 2 3 4 7 16; do
+  export STET_CORES=$cores
+  found=$("$folder/main")
+  [ "$found" = "$digest" ] || { echo "on $cores cores, the digest is $found"; exit 1; }
+
+  # These have partial tiles alone, strips alone, and both.
+  for size in "1 1" "63 3" "64 4" "128 8" "133 11" "197 203"; do
+    "$folder/main" $size 2> "$folder/trace"
+    grep -o 'asked [-0-9]* [-0-9]*;' "$folder/trace" | sort > "$folder/asked"
+    echo "$size" | awk '{ for (y = 0; y < $2; y++) for (x = 0; x < $1; x++) print "asked", x, y ";" }' |
+      sort | cmp - "$folder/asked" || { echo "on $cores cores, $size asks for the wrong pixels"; exit 1; }
+  done
+done
