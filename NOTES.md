@@ -13,7 +13,8 @@
 
 ## Other rules
 - A tile's error is the sum of the squared differences in red, green and blue, weighted equally, over the pixels that are inside the image.
-- A tile's first guess takes its two pixels that lie furthest apart along its colours' main axis as the endpoints, and gives each pixel the nearest blend. At most eight refits follow.
+- The first guess in rule 2 takes the two pixels that lie furthest apart along an estimate of the colours' main axis, rounds them to endpoints, and gives each pixel the nearest blend. The estimate is the channels' covariance matrix, applied twice to the channel that varies most. A tie goes to the first pixel, or to red before green before blue. A guess along the true axis is sometimes better than the finished tile, and rule 2 doesn't mean that one.
+- After the first guess, the encoder tries endpoints for the tile's mean colour, and then at most eight refits. It keeps each only if it has less error.
 - The same image always encodes to the same bytes, whatever the number of cores.
 - A width or a height is from 1 to 2^32 - 1, so there's no empty image.
 - In a partial tile, the indices of the pixels outside the image are written as 0, and ignored when read.

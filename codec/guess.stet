@@ -7,7 +7,7 @@ import ./tile { Channel, Depth, Endpoints, Level, PixelCount, Slot, pack_endpoin
 type Covariance = Int where -(1 << 24) < it < 1 << 24
 type AxisPart = Int where -(1 << 50) < it < 1 << 50
 
-// Takes the two pixels that lie furthest apart along the direction in which the colours vary most.
+// Takes the two pixels that lie furthest apart along an estimate of the colours' main axis.
 pub simd fn first_guess(pixels: Block) -> Endpoints {
   claim every lowest in 0..16 {
     every highest in 0..16 {
