@@ -64,9 +64,6 @@ pub inline fn columns_around(u: F64, width: Side) -> Neighbours {
   }
 
   Neighbours { first, second, weight } = centres_around(fraction(u), width)
-  prove if u.abs() <= most_turns {
-    is_nearest(fraction(u) * F64(256 * width), F64(256 * first + 128 + weight))
-  }
 
   Neighbours {
     first: if first < 0 { width - 1 } else { first },

@@ -95,7 +95,6 @@ inline fn furthest_slots(pixels: Block) -> (Slot, Slot) {
     if not pixels.is_inside[slot] { continue }
     colour = pixels.colour(slot)
     along = axis[0] * colour.red + axis[1] * colour.green + axis[2] * colour.blue
-    prove along == position(pixels, slot)
     lowest = if along < low { slot } else { lowest }
     highest = if along > high { slot } else { highest }
     (low, high) = (min(low, along), max(high, along))
@@ -141,9 +140,6 @@ inline fn covariance(a: [u8; tile_pixels], b: [u8; tile_pixels], count: PixelCou
 
   var sum_a: u32 = 0, sum_b: u32 = 0, products: u32 = 0
   for slot in 0..tile_pixels {
-    invariant sum_a == a[..slot].sum() and sum_b == b[..slot].sum()
-    invariant products == products_of(a, b, slot)
-
     sum_a += a[slot]
     sum_b += b[slot]
     products += u32(a[slot]) * u32(b[slot])

@@ -151,11 +151,7 @@ inline fn store_strip(edit tiles: [u8], number: Size, words: Row<u64>) {
   }
 
   edit part = tiles.chunk(number, lanes * tile_bytes)
-  for lane, word in words {
-    invariant every done in 0..lane { part.load_le64(8 * done) == words[done] }
-
-    store_tile(edit part, lane, word)
-  }
+  for lane, word in words { store_tile(edit part, lane, word) }
 }
 
 inline fn store_tile(edit tiles: [u8], column: Size, word: u64) {

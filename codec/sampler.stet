@@ -60,12 +60,6 @@ pub inline fn mix_tiles(words: [u64; 4], slot: Slot, across: Weight, down: Weigh
   claim result == mix_colours(corner_colours(words, slot), across, down)
 
   values = read_corners(words, slot)
-  spec corners = corner_colours(words, slot)
-  prove lanes_from(values, 0) == [corners[0].red, corners[1].red, corners[2].red, corners[3].red]
-  prove lanes_from(values, 2)
-    == [corners[0].green, corners[1].green, corners[2].green, corners[3].green]
-  prove lanes_from(values, 4)
-    == [corners[0].blue, corners[1].blue, corners[2].blue, corners[3].blue]
   mix_lanes(values, across, down)
 }
 
@@ -104,9 +98,6 @@ inline fn read_corners(words: [u64; 4], slot: Slot) -> Lanes<Value> {
 
     values[k] = lane_blend(starts[k], ends[k], indices[k] & 3)
     spec word = words[corner_of(k)]
-    prove indices[k] == u16.wrap(word >> (32 + 2 * corner_slot(slot, corner_of(k))))
-    prove starts[k] == channel_of(endpoint_colour(u16.wrap(word)), k)
-    prove ends[k] == channel_of(endpoint_colour(u16.wrap(word >> 16)), k)
     proof lane_is_read(
       word,
       corner_slot(slot, corner_of(k)),
@@ -140,17 +131,12 @@ inline fn mix_lanes(values: Lanes<Value>, across: Weight, down: Weight) -> Colou
     down_shares[down].lanes[k + 8] == down and down_shares[down].lanes[k] == 256 - down
   }
 
-  prove every k in 0..8 {
-    columns[k] + 0x8000 == (256 - down) * values[k] + down * values[k + 8]
-  }
-
   prove every k in 0..3 {
     mixed_pair(columns, across_shares[across], k)
       == mix_channel(lanes_from(values, 2 * k), across, down)
   } by {
     prove across_shares[across][2 * k] == 256 - across
       and across_shares[across][2 * k + 1] == across
-    pair_is_mixed(columns, across_shares[across], k, lanes_from(values, 2 * k), across, down)
   }
 
   mix_across(columns, across_shares[across])

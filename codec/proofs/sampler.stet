@@ -45,17 +45,3 @@ proof fn lane_is_read(word: u64, slot: Slot, k: Lane, start: u8, end: u8, index:
 
   prove index & 3 == Tile.from_word(word).index(slot) by bits
 }
-
-proof fn pair_is_mixed(
-  columns: [i16; 8],
-  shares: [AcrossShare; 8],
-  k: Corner,
-  values: [u8; 4],
-  across: Weight,
-  down: Weight,
-) {
-  require shares[2 * k] == 256 - across, shares[2 * k + 1] == across
-  require columns[2 * k] + 0x8000 == (256 - down) * values[0] + down * values[2]
-  require columns[2 * k + 1] + 0x8000 == (256 - down) * values[1] + down * values[3]
-  claim mixed_pair(columns, shares, k) == mix_channel(values, across, down)
-}

@@ -35,21 +35,11 @@ pub simd fn decode_strip(tiles: [u8], edit pixels: [Colour], stride: Size) {
   }
 
   for down in 0..tile_side {
-    invariant every done in 0..down {
-      every x in 0..64 { pixels[done * stride + x] == strip_colour(tiles, x, done) }
-    }
-
-    invariant every at in 0..pixels.size {
-      is_in_strip(at, stride) or pixels[at] == (old pixels)[at]
-    }
-
     bits = index_line(indices, down)
     values = pick_line(palettes, bits)
     prove every x in 0..64 {
       Colour(values[0][x], values[1][x], values[2][x]) == strip_colour(tiles, x, down)
     } by {
-      prove endpoints[x / 4] == u32.wrap(tiles.load_le64(x / 4 * 8))
-      prove indices[x / 4] == u32(tiles.load_le64(x / 4 * 8) >> 32)
       pixel_is_picked(tiles, palettes, endpoints, bits, x, down)
     }
 
@@ -84,10 +74,6 @@ inline fn spread_palette(endpoints: Row<u32>, channel: Channel) -> [Line<u8>; 4]
       }
     }
 
-    prove outer[x / 4 * 2] == blend_of(endpoints[x / 4], 0, channel)
-    prove inner[x / 4 * 2] == blend_of(endpoints[x / 4], 1, channel)
-    prove inner[x / 4 * 2 + 1] == blend_of(endpoints[x / 4], 2, channel)
-    prove outer[x / 4 * 2 + 1] == blend_of(endpoints[x / 4], 3, channel)
     palette[0][x] = u8(outer[x / 4 * 2])
     palette[1][x] = u8(inner[x / 4 * 2])
     palette[2][x] = u8(inner[x / 4 * 2 + 1])

@@ -64,8 +64,6 @@ inline fn endpoints_at(strip: Strip, lowest: Row<u32>, highest: Row<u32>) -> Row
 
   prove every k in 0..2 * lanes {
     endpoints[k] == to_endpoint(end_colour(strip, lowest, highest, k))
-  } by {
-    all_levels_are_packed(end_colour(strip, lowest, highest, k))
   }
 
   joined(endpoints)
@@ -105,12 +103,6 @@ inline fn covariances(strip: Strip) -> Matrices {
 
   var matrices: Matrices = [[[0; lanes]; 3]; 3]
   for a in 0..3 {
-    invariant every i in 0..a {
-      every j in 0..a {
-        are_covariances(matrices[i][j], strip.planes[i], strip.planes[j])
-      }
-    }
-
     for b in 0..3 {
       invariant every i in 0..a + 1 {
         every j in 0..a + 1 {
@@ -153,8 +145,6 @@ inline fn covariance(
 
   var scaled = [i32(0); lanes], checked: Row<Covariance> = [0; lanes]
   for lane in 0..lanes {
-    invariant every done in 0..lane { scaled[done] == lane_covariance(a, b, done) }
-
     products = plane_sum(lane, (down, x) => i32(a[down][x]) * i32(signed[down][x]))
     prove every down in 0..4 {
       every x in 0..strip_width {
@@ -170,7 +160,6 @@ inline fn covariance(
 
   // Checking the range in the loop above would keep it out of full vectors.
   for lane in 0..lanes { checked[lane] = scaled[lane] }
-  prove every lane in 0..lanes { lane_covariance(a, b, lane) == lane_covariance(b, a, lane) }
   checked
 }
 
@@ -233,12 +222,6 @@ inline fn axis_halves(
     }
 
     for lane in 0..lanes {
-      invariant every done in 0..channel {
-        every other in 0..lanes {
-          is_split(row_times(matrices[done], start, other), lows[done][other], highs[done][other])
-        }
-      }
-
       invariant every done in 0..lane {
         is_split(
           row_times(matrices[channel], start, done),
@@ -253,7 +236,6 @@ inline fn axis_halves(
         + Int(row[2][lane]) * start[2][lane]
         + signs
       prove part == row_times(row, start, lane) + signs
-      proof limbs_carry(part)
       lows[channel][lane] = u32.wrap(part) ^ signs
       highs[channel][lane] = i32(part >> 32)
     }
@@ -360,14 +342,6 @@ inline fn positions(strip: Strip, limbs: [Axes; 3]) -> Positions {
 
     spec earlier = found
     for lane in 0..lanes {
-      invariant every done in 0..slot {
-        found.highs[done] == earlier.highs[done] and found.lows[done] == earlier.lows[done]
-      }
-
-      invariant every other in lane..lanes {
-        found.least[other] == earlier.least[other] and found.most[other] == earlier.most[other]
-      }
-
       invariant every done in 0..lane {
         found.key(done, slot) == 16 * position_in(strip, limbs, done, slot)
           and found.least[done] == min(earlier.least[done], found.highs[slot][done])

@@ -181,7 +181,6 @@ pub simd fn Strip.choose_indices(self, endpoints: Row<u32>) -> Fits {
       )
     }
   } by {
-    slot_holds_colour(self, lane, slot)
     score_is_nearest(
       @slots[slot],
       blends,
@@ -211,8 +210,6 @@ inline fn score_bases(blends: [Colours; 4]) -> [Row<Base>; 3] {
   [start, first, second, end] = blends
   var bases: [Row<Base>; 3] = [[0; lanes]; 3]
   for lane in 0..lanes {
-    invariant every done in 0..lane { are_bases(bases, blends, done) }
-
     bases[0][lane] =
       4 * (start.square(lane) + end.square(lane) - first.square(lane) - second.square(lane))
     bases[1][lane] = 4 * (end.square(lane) - second.square(lane)) + 1
@@ -248,7 +245,6 @@ inline fn least_scores(
     spec earlier = indices
     spec earlier_parts = parts
     for lane in 0..lanes {
-      invariant every other in lane..lanes { indices[other] == earlier[other] }
       invariant every done in 0..slot { parts[done] == earlier_parts[done] }
       invariant every done in 0..lane {
         score = least_score(slots[slot], to_first, to_second, bases, done)
@@ -298,8 +294,6 @@ inline fn total_costs(
 
   var costs = [i32(0); lanes]
   for lane in 0..lanes {
-    invariant every done in 0..lane { costs[done] == total_cost(start, totals, bases, parts, done) }
-
     // This takes back what the scores were moved by.
     var cost = tile_pixels * start.square(lane) - 2 * start.along(lane, totals, 0) - 4 * bases[lane]
     spec moved = cost
@@ -320,9 +314,6 @@ inline fn palettes(endpoints: Row<u32>) -> [Colours; 4] {
     is_palette(result, lane, unpacked(endpoints[lane]).palette())
   }
 
-  proof blends_are_plain(endpoints, 0)
-  proof blends_are_plain(endpoints, 1)
-  proof blends_are_plain(endpoints, 2)
   outer = [outer_blends(endpoints, 0), outer_blends(endpoints, 1), outer_blends(endpoints, 2)]
   inner = [inner_blends(outer[0]), inner_blends(outer[1]), inner_blends(outer[2])]
   [

@@ -46,9 +46,6 @@ proof fn covariance_is_plain(strip: Strip, lane: Lane, a: Channel, b: Channel) {
     == covariance_of(strip.block(lane), a, b)
 
   block = strip.block(lane)
-  prove every channel in 0..3 {
-    is_lane_of(block.channels[channel], strip.planes[channel], lane)
-  }
 
   prove block.is_inside.count(is_inside => is_inside) == 16
   total_is_plain(block.channels[a], strip.planes[a], lane)
@@ -71,11 +68,6 @@ spec fn lane_axis(matrices: Matrices, lane: Lane, channel: Channel) -> Int {
 
 spec fn is_split(number: Int, low: u32, high: i32) -> Bool {
   number == i16.wrap(low) + (1 << 16) * i16.wrap(low >> 16) + (1 << 32) * high
-}
-
-proof fn limbs_carry(part: Int) {
-  require -(1 << 47) <= part < 1 << 47
-  claim is_split(part - signs, u32.wrap(part) ^ signs, i32(part >> 32)) by bits
 }
 
 spec fn weight(axes: Axes, lane: Lane, channel: Channel) -> Int {
@@ -215,7 +207,6 @@ proof fn least_key_is_first(found: Positions, lane: Lane, slot: Slot) {
   spec first = found.least_key(lane, 16) & 15
   claim found.key(lane, first) + Int(slot < first) * 16 <= found.key(lane, slot)
 
-  prove every other in 0..16 { found.lows[other][lane] % 16 == 0 }
   keys_are_extremes(found, lane, 16)
   prove found.highs[first][lane] == found.least[lane]
     and found.least_key(lane, 16) == found.lows[first][lane] + first
@@ -227,7 +218,6 @@ proof fn most_key_is_first(found: Positions, lane: Lane, slot: Slot) {
   spec last = (found.most_key(lane, 16) ^ 15) & 15
   claim found.key(lane, slot) <= found.key(lane, last) - Int(slot < last) * 16
 
-  prove every other in 0..16 { found.lows[other][lane] % 16 == 0 }
   keys_are_extremes(found, lane, 16)
   most = found.most_key(lane, 16)
   prove (most ^ 15) & 15 == 15 - most % 16 by bits
@@ -259,8 +249,4 @@ spec fn packed_up_to(colour: Colour, count: Int) -> u16 {
 proof fn level_is_packed(colour: Colour, channel: Channel) {
   claim packed_up_to(colour, channel + 1)
     == packed_up_to(colour, channel) | placed_level(value_of(colour, channel), channel)
-}
-
-proof fn all_levels_are_packed(colour: Colour) {
-  claim packed_up_to(colour, 3) == to_endpoint(colour)
 }

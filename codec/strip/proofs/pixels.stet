@@ -92,17 +92,6 @@ proof fn score_is_nearest(
   one = colours.along(lane, to_first, bases[1][lane])
   two = colours.along(lane, to_second, bases[2][lane])
   moved = bases[0][lane] - 4 * squared_error(colour, palette[0])
-  prove blends[0].square(lane) == dot(palette[0], palette[0])
-  prove blends[1].square(lane) == dot(palette[1], palette[1])
-  prove blends[2].square(lane) == dot(palette[2], palette[2])
-  prove blends[3].square(lane) == dot(palette[3], palette[3])
-  prove one == bases[1][lane] + 8 * dot(colour, palette[0]) - 8 * dot(colour, palette[1])
-  prove two == bases[2][lane] + 8 * dot(colour, palette[0]) - 8 * dot(colour, palette[2])
-  dots_add_up(colour, palette)
-  error_expands(colour, palette[0])
-  error_expands(colour, palette[1])
-  error_expands(colour, palette[2])
-  error_expands(colour, palette[3])
   prove one == moved + 4 * squared_error(colour, palette[1]) + 1
   prove two == moved + 4 * squared_error(colour, palette[2]) + 2
   prove one + two == moved + 4 * squared_error(colour, palette[3]) + 3
@@ -110,14 +99,6 @@ proof fn score_is_nearest(
 
 proof fn error_expands(a: Colour, b: Colour) {
   claim squared_error(a, b) == dot(a, a) - 2 * dot(a, b) + dot(b, b)
-}
-
-proof fn dots_add_up(colour: Colour, palette: [Colour; 4]) {
-  require palette[0].red + palette[3].red == palette[1].red + palette[2].red
-  require palette[0].green + palette[3].green == palette[1].green + palette[2].green
-  require palette[0].blue + palette[3].blue == palette[1].blue + palette[2].blue
-  claim dot(colour, palette[0]) + dot(colour, palette[3])
-    == dot(colour, palette[1]) + dot(colour, palette[2])
 }
 
 spec fn Strip.channel_sum(self, lane: Lane, channel: Channel, count: Int) -> Int {
@@ -181,7 +162,6 @@ proof fn cost_is_error(
   total_is_sum(strip, lane, 0)
   total_is_sum(strip, lane, 1)
   total_is_sum(strip, lane, 2)
-  prove start.square(lane) == dot(palette[0], palette[0])
   prove start.along(lane, totals, 0) == strip.sum_along(lane, palette[0], 16)
 }
 
@@ -227,6 +207,4 @@ proof fn errors_add_up(
 
 pub proof fn slot_holds_colour(strip: Strip, lane: Lane, slot: Slot) {
   claim strip.slots[slot].holds(lane, strip.colour(lane, slot))
-
-  prove is_slot(strip.slots[slot], strip.planes, slot)
 }
