@@ -61,21 +61,43 @@ With only AVX2, encoding and decoding take about twice as long. They work on str
 
 ## What's proved
 
-- `pixel` returns the colour that a plain reading of its tile gives, for every map that opens, including in partial tiles.
-- In the plain encoder, refitting never leaves a tile with more error than its first guess, measured on the rounded colours that the tile decodes to. It measures each refit, and keeps it only if it's better. Most tiles go through the strip encoder, for which this is only tested.
+Reading:
+
 - `open` accepts exactly the data whose header and length add up.
-- An encoded map takes 16 bytes, and 8 more for each tile, whatever it shows.
+- `pixel` returns the colour that a plain reading of its tile gives, for every map that opens, including in partial tiles.
+- A full decode equals each pixel read alone.
+- `nearest` and `bilinear` give the same colours as their plain versions, which are a few lines each, at every point.
 - `open`, `pixel`, `nearest` and `bilinear` allocate nothing.
 - No data can make those four, `encode` or `decode` panic, apart from the caller's mistakes above and running out of memory.
-- `nearest` gives the same colour as its plain version.
-- In `bilinear`'s plain version, which handles the seam and the poles, the two columns that are chosen are always neighbours, with the first following the last. The two rows are neighbours or the same, so they never wrap from pole to pole.
+
+The parts that those plain versions are made of (codec/address.stet and codec/sampler.stet):
+
+- The pixel that's chosen for a point is the one that it lies in, to within a hundredth of a pixel.
+- The two columns or rows that are mixed, with their weights, are centred on the point to the nearest 256th of a pixel, give or take a hundredth of that. Within half a pixel of a pole, and beyond it, there's only that pole's row.
+- The two columns are always neighbours, with the first following the last at the seam. The two rows are neighbours or the same, and no point reads more than one row past the equator, so the poles stay apart.
+- Each channel of a mix is the weighted mean of its four pixels, rounded once, and is never outside their range.
+
+Encoding:
+
+- An encoded map takes 16 bytes, and 8 more for each tile, whatever it shows. It opens, with the image's width and height.
+- No tile comes back with more error than its first guess, which NOTES.md defines. That's measured between the image's own pixels and what `pixel` returns from the encoded bytes (proved.stet), so it covers strips, partial tiles and where each tile is stored.
+
+### Where the proofs stop
+
+- Which column a `u` picks is proved up to 10^15 turns either way. Beyond that, it's only proved to be in the map.
+- `encode` is proved for every image. `encode_by` has the same claims on its bytes, but Stet proves them only for the functions that this project passes to it.
+- The proofs take a parallel loop to give what a plain loop would, as Stet promises.
+- They're about calls that return, apart from those that rule out panics and allocation.
 
 ## What's only tested
 
-- That a full decode equals each pixel read alone.
-- That the strip encoder gives the very same tiles as the plain one, and that each tile is given the right pixels and stored in the right place.
-- That `bilinear` gives the same colour as its plain version.
-- That `nearest` and `bilinear` land on the right pixels and weigh them correctly, against a plain filter in floats.
+- That the strip encoder gives the very same tiles as the plain one. Its first guesses and its measure of error are proved, but not its refits, which rely on floats being exact, or its endpoints for a flat tile, or how it breaks a tie. A slip there could change the bytes, but couldn't break the rules above.
+- That the bytes and a full decode are the same on 1, 2, 3, 4, 7 and 16 cores, and that `encode_by` asks for each pixel once, and for none outside the map (test/cores.sh).
+- That the plain versions of `nearest` and `bilinear` put their proved parts together correctly, against a filter in floats.
 - That the bits mean what the format says, against a decoder that reads one bit at a time.
-- That what `encode` writes opens again, and looks like the image. Refitting removes over a tenth of the error in noisy tiles, and a tile of one colour comes back within 1 in each channel.
+- That an encoded map looks like the image. Refitting removes over a tenth of the error in noisy tiles, and a tile of one colour comes back within 1 in each channel.
 - The example.
+
+## What's checked as it runs
+
+A pixel outside the map, a `u` or `v` that isn't finite, a size that's out of range and an `Image` with the wrong number of pixels each panic, unless the compiler can rule them out in the caller.

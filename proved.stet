@@ -5,6 +5,7 @@ import ./codec/guess { first_guess }
 import ./codec/tile { Tile }
 import ./tiletex { Image, Texture, encode, open }
 
+// What `encode` writes is never refused.
 pub proof fn encoded_map_opens(source: Image) {
   claim open(encode(source)).width == source.width and open(encode(source)).height == source.height
 }
