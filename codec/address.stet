@@ -138,13 +138,11 @@ pub inline fn fraction(u: F64) -> F64 {
 
 // One pole never bleeds into the other: no point reads further than one row past the equator.
 pub proof fn poles_stay_apart(v: F64, height: Side) {
-  spec equator = height / 2
-
   claim if v <= 0.5 {
-    max(row_at(v, height), rows_around(v, height).second) <= equator + 1
+    max(row_at(v, height), rows_around(v, height).second) <= (height + 1) / 2
   }
 
   claim if v >= 0.5 {
-    min(row_at(v, height), rows_around(v, height).first) >= equator - 1
+    min(row_at(v, height), rows_around(v, height).first) >= height / 2 - 1
   }
 }
