@@ -1,9 +1,13 @@
-// What's proved of a whole round trip, through the calls that a user makes.
+// What's proved of a whole round trip or sample, through the calls that a user makes.
 
+import ./codec/address {
+  column_at, columns_are_around, most_turns, rounds_to, row_at, rows_are_around,
+}
 import ./codec/block { block_in, squared_error }
 import ./codec/guess { first_guess }
+import ./codec/sampler { mix_colours }
 import ./codec/tile { Tile }
-import ./tiletex { Image, Texture, encode, open }
+import ./tiletex { Colour, Image, Texture, encode, open }
 
 // What `encode` writes is never refused.
 pub proof fn encoded_map_opens(source: Image) {
@@ -36,4 +40,51 @@ spec fn tile_error(source: Image, map: Texture, column: Int, row: Int) -> Int {
 spec fn pixel_error(source: Image, map: Texture, x: Int, y: Int) -> Int {
   is_inside = 0 <= x < min(source.width, map.width) and 0 <= y < min(source.height, map.height)
   if is_inside { squared_error(source.pixel(x, y), map.pixel(x, y)) } else { 0 }
+}
+
+// `nearest` returns the pixel that a point lies in, on any turn of the globe.
+pub proof fn nearest_reads_the_point(map: Texture, u: F64, v: F64, x: Size, y: Size) {
+  require u.abs() <= most_turns, v.is_finite(), x < map.width, y < map.height
+  require rounds_to((u - u.floor()) * F64(map.width), F64(x) + 0.5)
+  require if 0.0 < v < 1.0 {
+    rounds_to(v * F64(map.height), F64(y) + 0.5)
+  } else {
+    y == if v <= 0.0 { 0 } else { map.height - 1 }
+  }
+
+  claim map.nearest(u, v) == map.pixel(x, y)
+
+  prove column_at(u, map.width) == x
+  prove row_at(v, map.height) == y
+}
+
+// `bilinear` mixes the four pixels around a point in the same way everywhere, so the seam can't
+// show. `across` and `down` place the point in 256ths of a pixel, from the first pixel's centre.
+pub proof fn bilinear_mixes_around_the_point(map: Texture, u: F64, v: F64, across: Int, down: Int) {
+  require u.abs() <= most_turns, v.is_finite()
+  require 0 <= across + 128 <= 256 * map.width, 0 <= down + 128 <= 256 * map.height
+  require rounds_to((u - u.floor()) * F64(256 * map.width), F64(across + 128))
+  require if 0.0 < v < 1.0 {
+    rounds_to(v * F64(256 * map.height), F64(down + 128))
+  } else {
+    down + 128 == if v <= 0.0 { 0 } else { 256 * map.height }
+  }
+
+  spec x = across.floor_div(256)
+  spec y = down.floor_div(256)
+  spec corners = [
+    on_globe(map, x, y),
+    on_globe(map, x + 1, y),
+    on_globe(map, x, y + 1),
+    on_globe(map, x + 1, y + 1),
+  ]
+  claim map.bilinear(u, v) == mix_colours(corners, across.floor_mod(256), down.floor_mod(256))
+
+  columns_are_around(u, map.width, across)
+  rows_are_around(v, map.height, down)
+}
+
+// The map repeats to the east and west, and each pole's own row goes on beyond it.
+spec fn on_globe(map: Texture, x: Int, y: Int) -> Colour {
+  map.pixel(x.floor_mod(map.width), y.clamp(0, map.height - 1))
 }

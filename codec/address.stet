@@ -4,6 +4,8 @@
 // meridian. v goes from 0 at the top edge to 1 at the bottom, and is clamped, since those are
 // different poles. A pixel's centre is half a pixel in from its edges.
 
+part proofs/address
+
 import ./image { Side }
 
 // Filtering places a point to the nearest 256th of a pixel.
@@ -17,7 +19,7 @@ pub type Weight = Int where 0 <= it < full_weight
 pub data Neighbours { first: Int, second: Int, weight: Weight }
 
 // The prover only follows `floor` this far. Out there, floats are an eighth of a turn apart.
-const most_turns = 1e15
+pub const most_turns = 1e15
 
 // The claims measure in pixels from the left or the top edge, or in 256ths of one. They allow a
 // hundredth of that unit for the floats' rounding.
