@@ -2,7 +2,9 @@
 
 import ./block { Block }
 import ./image { Colour }
-import ./tile { Channel, Depth, Endpoints, Level, PixelCount, Slot, pack_endpoint, tile_pixels }
+import ./tile {
+  Channel, Depth, Endpoints, Level, PixelCount, Slot, endpoint_colour, pack_endpoint, tile_pixels,
+}
 
 type Covariance = Int where -(1 << 24) < it < 1 << 24
 type AxisPart = Int where -(1 << 50) < it < 1 << 50
@@ -154,6 +156,14 @@ inline fn dot(a: [Covariance; 3], b: [Covariance; 3]) -> AxisPart {
 
 pub fn to_endpoint(colour: Colour) -> u16 {
   pack_endpoint(to_level(colour.red, 5), to_level(colour.green, 6), to_level(colour.blue, 5))
+}
+
+// The first guess is the limit on a tile's error, so bad rounding here would loosen that limit.
+pub proof fn endpoint_stays_near(colour: Colour) {
+  spec back = endpoint_colour(to_endpoint(colour))
+  claim -4 <= back.red - colour.red <= 4
+  claim -2 <= back.green - colour.green <= 2
+  claim -4 <= back.blue - colour.blue <= 4
 }
 
 inline fn to_level(value: u8, depth: Depth) -> Level {
