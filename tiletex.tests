@@ -1,4 +1,6 @@
 import random
+import sim
+import tasks
 import ./codec/block { Block }
 import ./codec/refit { fit_tile }
 
@@ -204,6 +206,32 @@ test "the seam mixes the map's two edges, and not a partial tile's unused pixels
   // The second tile has one pixel in the map, which is blue. Its unused ones are white.
   stored = stored_map(5, 1, [0xf800, 0xffff_fffc_ffff_001f])
   expect open(stored).bilinear(each(0.0, 1.0), each(0.0, 0.5, 1.0)) == Colour(128, 0, 128)
+}
+
+// The proofs stop at 10^15 turns. From 2^52, every float is a whole number of them.
+test "a point is the same after any number of turns" {
+  stored = random_map(each(1, 7, 13), 5, 1)
+  texture = open(stored)
+  (turns, rest) = each((2e15, 0.25), (2e15, 0.75), (4e15, 0.5), (1e19, 0.0), (F64.max_value(), 0.0))
+  u = each(turns, -turns) + rest
+  expect texture.nearest(u, 0.4) == texture.nearest(rest, 0.4)
+  expect texture.bilinear(u, 0.4) == texture.bilinear(rest, 0.4)
+}
+
+test "a pixel outside the map panics, even if a partial tile has a slot for it" {
+  (x, y) = each((5, 0), (0, 5), (-1, 4), (4, -1))
+  stored = four_tiles()
+  sim.allow_panics(1)
+  expect tasks.isolated(() => open(stored).pixel(x, y)) fails tasks.StopReport { .. }
+}
+
+test "a point that isn't finite panics" {
+  bad = each(F64.infinity(), -F64.infinity(), 0.0 / 0.0)
+  (u, v) = each((bad, 0.5), (0.5, bad))
+  stored = four_tiles()
+  sim.allow_panics(2)
+  expect tasks.isolated(() => open(stored).nearest(u, v)) fails tasks.StopReport { .. }
+  expect tasks.isolated(() => open(stored).bilinear(u, v)) fails tasks.StopReport { .. }
 }
 
 test "a map of one colour is that colour at every point" (u: F64, v: F64) {
