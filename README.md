@@ -67,6 +67,7 @@ Reading:
 - `pixel` returns the colour that a plain reading of its tile gives, for every map that opens, including in partial tiles.
 - A full decode equals each pixel read alone.
 - `nearest` and `bilinear` give the same colours as their plain versions, which are a few lines each, at every point.
+- `nearest` returns the pixel that a point lies in, and `bilinear` mixes the four around it, each with its own weight. That holds across the seam, and at the poles and beyond them (proved.stet).
 - `open`, `pixel`, `nearest` and `bilinear` allocate nothing.
 - No data can make those four, `encode` or `decode` panic, apart from the caller's mistakes above and running out of memory.
 
@@ -81,10 +82,13 @@ Encoding:
 
 - An encoded map takes 16 bytes, and 8 more for each tile, whatever it shows. It opens, with the image's width and height.
 - No tile comes back with more error than its first guess, which NOTES.md defines. That's measured between the image's own pixels and what `pixel` returns from the encoded bytes (proved.stet), so it covers strips, partial tiles and where each tile is stored.
+- A first guess's endpoints are within 4 of the two pixels that it took in red and blue, and within 2 in green.
 
 ### Where the proofs stop
 
 - Which column a `u` picks is proved up to 10^15 turns either way. Beyond that, it's only proved to be in the map.
+- The proofs from a point to its colour leave out near ties, which the floats may send either way. For `nearest`, that's within a fiftieth of a pixel of a pixel's edge. For `bilinear`, it's within a fiftieth of a step of halfway between two steps, which are 256ths of a pixel. The proofs of the parts still cover those points.
+- That reading allocates nothing is checked in this package's own native code, and not for JavaScript. To have it checked in your program, put `claim never allocates` on the function that samples.
 - `encode` is proved for every image. `encode_by` has the same claims on its bytes, but Stet proves them only for the functions that this project passes to it.
 - The proofs take a parallel loop to give what a plain loop would, as Stet promises.
 - They're about calls that return, apart from those that rule out panics and allocation.
@@ -93,7 +97,7 @@ Encoding:
 
 - That the strip encoder gives the very same tiles as the plain one. Its first guesses and its measure of error are proved, but not its refits, which rely on floats being exact, or its endpoints for a flat tile, or how it breaks a tie. A slip there could change the bytes, but couldn't break the rules above.
 - That the bytes and a full decode are the same on 1, 2, 3, 4, 7 and 16 cores, and that `encode_by` asks for each pixel once, and for none outside the map (test/cores.sh).
-- That the plain versions of `nearest` and `bilinear` put their proved parts together correctly, against a filter in floats.
+- That `u` still wraps beyond 10^15 turns.
 - That the bits mean what the format says, against a decoder that reads one bit at a time.
 - That an encoded map looks like the image. Refitting removes over a tenth of the error in noisy tiles, and a tile of one colour comes back within 1 in each channel.
 - The example.
