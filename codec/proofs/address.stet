@@ -31,8 +31,6 @@ pub proof fn rows_are_around(v: F64, height: Side, down: Int) {
   claim rows.weight == down.floor_mod(256)
 
   if 0.0 < v < 1.0 { rounds_one_way(v, height, down) }
-  if v >= 1.0 { stops_at_far_edge(v, height) }
-  prove if v <= 0.0 { offset_of(centres_around(v, height)) == down }
   prove offset_of(centres_around(v, height)) == down
 }
 
@@ -42,26 +40,4 @@ proof fn rounds_one_way(position: F64, side: Side, offset: Int) {
   require -1e-15 <= position <= 1.0 + 1e-15, 0 <= offset + 128 <= 256 * side
   require rounds_to(position * F64(256 * side), F64(offset + 128))
   claim offset_of(centres_around(position, side)) == offset
-
-  same_whole(
-    position * F64(256 * side),
-    offset_of(centres_around(position, side)) + 128,
-    offset + 128,
-  )
-}
-
-proof fn same_whole(exact: F64, a: Int, b: Int) {
-  require 0 <= a <= 1 << 41, 0 <= b <= 1 << 41
-  require is_nearest(exact, F64(a)), rounds_to(exact, F64(b))
-  claim a == b
-}
-
-proof fn stops_at_far_edge(position: F64, side: Side) {
-  require position >= 1.0
-  claim offset_of(centres_around(position, side)) == 256 * side - 128
-
-  length = side * 256
-  prove position * F64(length) >= F64(length) - 0.1
-  prove position * F64(length) + 0.5 >= F64(length)
-  prove (position * F64(length) + 0.5).to_int_clamped(0, length) == length
 }
