@@ -7,6 +7,9 @@ import ./codec/address { Ruler, full_weight, weight_bits }
 import ./codec/block { block_in }
 import ./codec/header { Header, header_bytes, tiles_along }
 import ./codec/image
+import ./codec/levels {
+  level_height, level_width, next_height, next_width, smaller_bytes, smaller_levels,
+}
 import ./codec/lookup
 import ./codec/refit { is_no_worse_than_guess }
 import ./codec/rows { encode_row, is_block_at, is_fitted }
@@ -14,6 +17,8 @@ import ./codec/sampler
 import ./codec/strip/decoding { decode_strip, strip_colour }
 import ./codec/strip/vectors { lanes, strip_width }
 import ./codec/tile { Slot, Tile, tile_bytes, tile_side }
+
+pub type LevelCount = levels.LevelCount
 
 pub type Colour = image.Colour
 pub type Image = image.Image
@@ -64,7 +69,7 @@ pub fn encode_by(width: Side, height: Side, colour_at: pure fn(Int, Int) -> Colo
     }
   }
 
-  head = Header { width, height }
+  head = Header { width, height, has_levels: false }
   var stored = List.filled(header_bytes + head.tile_count() * tile_bytes, u8(0))
   head.write(edit stored)
 
@@ -96,7 +101,9 @@ pub fn encode_by(width: Side, height: Side, colour_at: pure fn(Int, Int) -> Colo
 pub type Texture {
   pub readonly width: Side,
   pub readonly height: Side,
-  tiles: [u8],
+  pub readonly level_count: LevelCount,
+  tiles: [u8],          // level 0's
+  smaller_tiles: [u8],  // those of all the levels after it
   columns: Ruler,
   rows: Ruler,
 }
@@ -104,22 +111,50 @@ pub type Texture {
     columns.inner <= (width - 1) * full_weight,
     rows.inner <= (height - 1) * full_weight
   claim @columns == Ruler(@width) and @rows == Ruler(@height)
+  claim if @level_count > 1 {
+    @level_count == 1 + smaller_levels(@width, @height)
+      and @smaller_tiles.size == smaller_bytes(@width, @height)
+  }
 
-// Takes the same short time for a map of any size, and copies nothing.
+// Reads only the header, so it's quick for a map of any size, and copies nothing.
 pub fn open(stored: [u8]) -> Texture fails Malformed {
   claim succeeds == adds_up(stored)
   claim if succeeds {
     result.width == stored.load_le32(8) and result.height == stored.load_le32(12)
   }
 
+  claim if succeeds {
+    result.level_count
+      == if stored[7] == 2 { 1 + smaller_levels(result.width, result.height) } else { 1 }
+  }
+
   claim never allocates
   claim never panics
 
-  Header { width, height } = Header.read(stored)
+  head = Header.read(stored)
+  texture_of(head.width, head.height, head.level_count(), stored[header_bytes..])
+}
+
+inline fn texture_of(
+  width: Side,
+  height: Side,
+  level_count: LevelCount,
+  all_tiles: [u8],
+) -> Texture {
+  proved require all_tiles.size >= 8 * tiles_along(width) * tiles_along(height)
+  proved require if level_count > 1 {
+    level_count == 1 + smaller_levels(width, height)
+      and all_tiles.size
+        == 8 * tiles_along(width) * tiles_along(height) + smaller_bytes(width, height)
+  }
+
+  size = tiles_along(width) * tiles_along(height) * tile_bytes
   Texture {
     width,
     height,
-    tiles: stored[header_bytes..],
+    level_count,
+    tiles: all_tiles[..size],
+    smaller_tiles: all_tiles[size..],
     columns: Ruler(width),
     rows: Ruler(height),
   }
@@ -127,10 +162,40 @@ pub fn open(stored: [u8]) -> Texture fails Malformed {
 
 // The format's rule for a header and a length, in its own numbers.
 spec fn adds_up(stored: [u8]) -> Bool {
-  if stored.size < 16 or not stored.starts_with("tiletex") or stored[7] != 1 { return false }
+  if stored.size < 16 or not stored.starts_with("tiletex") or not (1 <= stored[7] <= 2) {
+    return false
+  }
+
   width = Int(stored.load_le32(8))
   height = Int(stored.load_le32(12))
-  width > 0 and height > 0 and stored.size == 16 + 8 * width.ceil_div(4) * height.ceil_div(4)
+  width > 0 and height > 0 and stored.size == stored_size(width, height, stored[7] == 2)
+}
+
+spec fn stored_size(width: Side, height: Side, has_levels: Bool) -> Int {
+  smaller = if has_levels { smaller_bytes(width, height) } else { 0 }
+  16 + 8 * width.ceil_div(4) * height.ceil_div(4) + smaller
+}
+
+// Returns a level as a map of its own, whose levels are that one and those after it. It borrows the
+// same bytes.
+pub inline fn Texture.level(self, number: Int) -> Texture {
+  require 0 <= number < @level_count
+  claim result.width == level_width(@width, number)
+    and result.height == level_height(@height, number)
+  claim result.level_count == @level_count - number
+  claim never allocates
+  claim never panics
+
+  // A step takes a few instructions. A table of the levels would slow down every `open`.
+  var level = self
+  for _ in 0..number { level = level.next_level() }
+  level
+}
+
+inline fn Texture.next_level(self) -> Texture {
+  require @level_count > 1
+
+  texture_of(next_width(@width), next_height(@height), @level_count - 1, @smaller_tiles)
 }
 
 // Returns one pixel, counted from the top left. It reads one tile, and blends one colour.

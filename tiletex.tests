@@ -84,11 +84,11 @@ test "data that's cut short anywhere, or runs on, is refused" {
 test "a wrong magic word or version is refused" {
   at = each(0..8)
   var stored = four_tiles()
-  stored[at] = 2
+  stored[at] = 3
   if at < 7 {
     expect open(stored) fails :wrong_magic
   } else {
-    expect open(stored) fails :unknown_version(2)
+    expect open(stored) fails :unknown_version(3)
   }
 }
 

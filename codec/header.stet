@@ -1,22 +1,27 @@
 // A stored map is a header, and then its tiles, row by row from the top left:
 //
 //   7 bytes  "tiletex"
-//   1 byte   the format's version, which is 1
+//   1 byte   the format's version, which is 1, or 2 for a map with levels
 //   4 bytes  the width in pixels, which is at least 1
 //   4 bytes  the height, likewise
 //   8 bytes  for each tile, whether it's whole or hangs over the right or bottom edge
+//
+// In version 2, the tiles of each smaller level follow, largest first, with nothing between them.
+// levels.stet gives their sizes.
 //
 // Numbers and tiles are little-endian. The header is as long as two tiles, so that in an aligned
 // buffer no tile crosses a cache line.
 
 import ./image { Side }
+import ./levels { LevelCount, count_levels, next_height, next_width }
 import ./tile { tile_bytes, tile_side }
 
 pub const header_bytes = 16
 const magic = "tiletex"
-const version: u8 = 1
+const plain_version: u8 = 1
+const levels_version: u8 = 2
 
-pub data Header { width: Side, height: Side }
+pub data Header { width: Side, height: Side, has_levels: Bool }
 
 pub type Malformed =
   | short_header
@@ -31,7 +36,8 @@ pub Malformed is Shown {
     match self {
       :short_header => "the data is too short to hold a header"
       :wrong_magic => "the data isn't a tiletex map"
-      :unknown_version(found) => "the map has version {found}, and only {version} is known"
+      :unknown_version(found) =>
+        "the map has version {found}, not {plain_version} or {levels_version}"
       :no_pixels => "the map's width or height is 0"
       :missing_tiles => "the data is too short for the map's width and height"
       :trailing_bytes => "there's more data after the map's last tile"
@@ -42,17 +48,31 @@ pub Malformed is Shown {
 // How many tiles it takes to cover a side.
 pub fn tiles_along(side: Side) -> Int { (side + tile_side - 1) / tile_side }
 
-pub fn Header.tile_count(self) -> Int { tiles_along(@width) * tiles_along(@height) }
+pub fn Header.level_count(self) -> LevelCount {
+  if @has_levels { count_levels(@width, @height) } else { 1 }
+}
+
+// How many tiles there are in all the levels.
+pub fn Header.tile_count(self) -> Int {
+  var count = 0, width = @width, height = @height
+  for _ in 0..@level_count() {
+    count += tiles_along(width) * tiles_along(height)
+    (width, height) = (next_width(width), next_height(height))
+  }
+
+  count
+}
 
 // Reads a stored map's header, and checks it against the length of the whole map.
 pub fn Header.read(stored: [u8]) -> Header fails Malformed {
   if stored.size < header_bytes { fail :short_header }
   if not stored.starts_with(magic) { fail :wrong_magic }
-  if stored[7] != version { fail :unknown_version(stored[7]) }
+  version = stored[7]
+  if version != plain_version and version != levels_version { fail :unknown_version(version) }
 
   width = Side.of(stored.load_le32(8)) else fail :no_pixels
   height = Side.of(stored.load_le32(12)) else fail :no_pixels
-  header = Header { width, height }
+  header = Header { width, height, has_levels: version == levels_version }
 
   // This divides first, since the largest header asks for more bytes than an Int can count.
   room = stored.size - header_bytes
@@ -63,11 +83,11 @@ pub fn Header.read(stored: [u8]) -> Header fails Malformed {
 
 pub fn Header.write(self, edit stored: [u8]) {
   require stored.size >= header_bytes
-  claim stored.starts_with("tiletex") and stored[7] == 1
+  claim stored.starts_with("tiletex") and stored[7] == if @has_levels { 2 } else { 1 }
   claim stored.load_le32(8) == @width and stored.load_le32(12) == @height
 
   stored[..7].copy_from(magic)
-  stored[7] = version
+  stored[7] = if @has_levels { levels_version } else { plain_version }
   stored.store_le32(8, u32(@width))
   stored.store_le32(12, u32(@height))
 }

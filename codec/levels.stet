@@ -1,0 +1,55 @@
+// The sizes of a map's levels. Level 0 is the image, and each next one is about half as wide and
+// half as high, until neither side can shrink.
+
+import ./image { Side }
+
+pub type LevelCount = Int where 1 <= it <= 32
+
+pub inline fn next_width(width: Side) -> Side { max(width >> 1, 1) }
+
+// A map that has two rows keeps them, so that its poles stay apart.
+pub inline fn next_height(height: Side) -> Side { max(height >> 1, min(height, 2)) }
+
+pub fn count_levels(width: Side, height: Side) -> LevelCount {
+  claim result == 1 + smaller_levels(width, height)
+
+  // After k halvings, the width can shrink if it began at 2 << k or more, and the height at 3 << k.
+  1 + max(width / 2, height / 3).bit_width()
+}
+
+// The rest is the format's rule, in its own numbers.
+
+pub spec fn width_after(width: Side) -> Side {
+  if width == 1 { 1 } else { width / 2 }
+}
+
+pub spec fn height_after(height: Side) -> Side {
+  if height == 1 { 1 } else { max(height / 2, 2) }
+}
+
+pub spec fn level_width(width: Side, level: Int) -> Side {
+  if level <= 0 { width } else { width_after(level_width(width, level - 1)) }
+}
+
+pub spec fn level_height(height: Side, level: Int) -> Side {
+  if level <= 0 { height } else { height_after(level_height(height, level - 1)) }
+}
+
+// How many levels follow one of this size.
+pub spec fn smaller_levels(width: Side, height: Side) -> Int {
+  decreases width + height
+  claim result >= 0
+
+  if width == 1 and height <= 2 { return 0 }
+  1 + smaller_levels(width_after(width), height_after(height))
+}
+
+// How many bytes those levels take.
+pub spec fn smaller_bytes(width: Side, height: Side) -> Int {
+  decreases width + height
+  claim result >= 0
+
+  if width == 1 and height <= 2 { return 0 }
+  (across, down) = (width_after(width), height_after(height))
+  8 * across.ceil_div(4) * down.ceil_div(4) + smaller_bytes(across, down)
+}
