@@ -5,6 +5,7 @@ pub module
 
 import ./codec/address { Ruler, full_weight, weight_bits }
 import ./codec/block { block_in }
+import ./codec/footprint { Detail, detail_at, mix_levels }
 import ./codec/header { Header, header_bytes, tiles_along }
 import ./codec/image
 import ./codec/levels {
@@ -266,6 +267,20 @@ fn Texture.bilinear_anywhere(self, u: F64, v: F64) -> Colour {
   ]
 
   sampler.mix_colours(corners, columns.weight, rows.weight)
+}
+
+// Like `bilinear`, for a screen pixel that spans `footprint` of level 0's pixels. It mixes the two
+// levels whose pixels are nearest to that size. The footprint may be infinite.
+pub fn Texture.trilinear(self, u: F64, v: F64, footprint: F64) -> Colour {
+  require u.is_finite(), v.is_finite(), footprint >= 0.0
+  claim never allocates
+  claim never panics
+
+  Detail { level, next_share } = detail_at(footprint, @level_count)
+  larger = @level(level)
+  colour = larger.bilinear(u, v)
+  if next_share == 0 { return colour }
+  mix_levels(colour, larger.next_level().bilinear(u, v), next_share)
 }
 
 // Decodes the whole map, on all cores, into six times the memory.

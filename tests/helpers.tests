@@ -1,6 +1,9 @@
 // A plain model of levels, from the rules in NOTES.md alone.
 
 import random
+import tiletex { Colour }
+
+pub fn grey(value: u8) -> Colour { Colour(value, value, value) }
 
 pub fn plain_sizes(width: Int, height: Int) -> List<(Int, Int)> {
   var sizes: List<(Int, Int)> = [(width, height)], across = width, down = height
