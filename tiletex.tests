@@ -3,6 +3,7 @@ import sim
 import tasks
 import ./codec/block { Block }
 import ./codec/refit { fit_tile }
+import ./tests/helpers { random_image }
 
 const red = Colour(255, 0, 0)
 const green = Colour(0, 255, 0)
@@ -239,15 +240,6 @@ test "a map of one colour is that colour at every point" (u: F64, v: F64) {
   stored = stored_map(3, 2, [0xffff])
   texture = open(stored)
   expect texture.nearest(u, v) == white and texture.bilinear(u, v) == white
-}
-
-fn random_image(width: Side, height: Side, seed: u32) -> Image {
-  var rng = random.new(seed)
-  Image.filled_by(
-    width,
-    height,
-    (_, _) => Colour(u8(rng.below(256)), u8(rng.below(256)), u8(rng.below(256))),
-  )
 }
 
 fn round_trip(source: Image) -> Image {

@@ -1,7 +1,7 @@
 // A plain model of levels, from the rules in NOTES.md alone.
 
 import random
-import tiletex { Colour }
+import tiletex { Colour, Image, Side }
 
 pub fn grey(value: u8) -> Colour { Colour(value, value, value) }
 
@@ -38,4 +38,37 @@ pub fn random_levels(width: Int, height: Int, seed: u32) -> List<List<u8>> {
     size = 8 * across.ceil_div(4) * down.ceil_div(4)
     header(1, across, down) + List.filled_by(size, _ => u8(rng.below(256)))
   })
+}
+
+pub fn random_image(width: Side, height: Side, seed: u32) -> Image {
+  var rng = random.new(seed)
+  Image.filled_by(
+    width,
+    height,
+    (_, _) => Colour(u8(rng.below(256)), u8(rng.below(256)), u8(rng.below(256))),
+  )
+}
+
+// The next level's image. After the last level, that's the same one.
+pub fn plain_shrink(source: Image) -> Image {
+  (width, height) = plain_sizes(source.width, source.height).get(1) else return source
+  Image.filled_by(width, height, (x, y) => {
+    var sums = [0; 3]
+    for row in y * source.height / height..((y + 1) * source.height).ceil_div(height) {
+      for column in x * source.width / width..((x + 1) * source.width).ceil_div(width) {
+        area = overlap(x, width, column, source.width) * overlap(y, height, row, source.height)
+        colour = source.pixel(column, row)
+        for i, value in [colour.red, colour.green, colour.blue] { sums[i] += area * value }
+      }
+    }
+
+    means =
+      sums.map(sum => u8(sum.mul_div(1, source.pixels.size, :half_even) else panic("too large")))
+    Colour(means[0], means[1], means[2])
+  })
+}
+
+// What the a'th of m parts of a line shares with the b'th of n, if the line is m * n long.
+fn overlap(a: Int, m: Int, b: Int, n: Int) -> Int {
+  min((a + 1) * n, (b + 1) * m) - max(a * n, b * m)
 }

@@ -1,0 +1,34 @@
+import ../tests/helpers { grey, plain_shrink, random_image }
+import ./image { Image }
+
+fn shrink(source: Image) -> Image {
+  Image.filled_by(next_width(source.width), next_height(source.height), (x, y) => {
+    shrunk_pixel(source.width, source.height, x, y, (across, down) => source.pixel(across, down))
+  })
+}
+
+fn greys(width: Side, height: Side, values: [u8]) -> Image {
+  Image { width, height, pixels: values.map(grey) }
+}
+
+test "at an odd size, a pixel counts by how much of it is covered" {
+  expect shrink(greys(5, 1, [0, 50, 100, 150, 250])) == greys(2, 1, [40, 180])
+  expect shrink(greys(1, 3, [255, 90, 0])) == greys(1, 2, [200, 30])
+}
+
+test "a half goes to the even number" {
+  expect shrink(greys(4, 1, [0, 41, 0, 255])) == greys(2, 1, [20, 128])
+  expect shrink(greys(2, 4, [0, 1, 1, 0, 1, 2, 2, 1])) == greys(1, 2, [0, 2])
+}
+
+test "a pixel is the mean of what's under it, at every small size" {
+  (width, height) = (each(1..=9), each(1..=9))
+  source = random_image(width, height, u32(10 * width + height))
+  expect shrink(source) == plain_shrink(source)
+}
+
+test "white stays white in the largest maps" {
+  (width, height) = each((1 << 28, 1 << 28), (0xffff_ffff, 0xff_ffff), (1 << 24, 0xffff_ffff))
+  (x, y) = (each(0, width / 2 - 1), each(0, height / 2 - 1))
+  expect shrunk_pixel(width, height, x, y, (_, _) => grey(255)) == grey(255)
+}
