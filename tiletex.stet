@@ -4,6 +4,7 @@
 pub module
 
 import ./codec/address { Ruler, full_weight, weight_bits }
+import ./codec/bands { encode_levels, rows_per_step }
 import ./codec/block { block_in }
 import ./codec/footprint { Detail, detail_at, mix_levels }
 import ./codec/header { Header, header_bytes, tiles_along }
@@ -26,9 +27,11 @@ pub type Image = image.Image
 pub type Side = image.Side
 pub type Malformed = header.Malformed
 
-// Compresses an image, on all cores. The same image always gives the same bytes.
-pub fn encode(source: Image) -> List<u8> {
-  claim result.size == 16 + 8 * source.width.ceil_div(4) * source.height.ceil_div(4)
+// Compresses an image, on all cores. The same image always gives the same bytes. Levels are smaller
+// copies of the map, for `trilinear`, and usually add a third to its size.
+pub fn encode(source: Image, with_levels: Bool = false) -> List<u8> {
+  claim result.size == stored_size(source.width, source.height, with_levels)
+  claim (result[7] == 2) == with_levels
   claim adds_up(result)
     and result.load_le32(8) == source.width
     and result.load_le32(12) == source.height
@@ -54,14 +57,20 @@ pub fn encode(source: Image) -> List<u8> {
     }
   }
 
-  encode_by(source.width, source.height, (x, y) => source.pixel(x, y))
+  encode_by(source.width, source.height, (x, y) => source.pixel(x, y), with_levels)
 }
 
 // Like `encode`, for a map that's never held uncompressed. It asks for each pixel once, by its x
 // and y, from any thread.
-pub fn encode_by(width: Side, height: Side, colour_at: pure fn(Int, Int) -> Colour) -> List<u8> {
+pub fn encode_by(
+  width: Side,
+  height: Side,
+  colour_at: pure fn(Int, Int) -> Colour,
+  with_levels: Bool = false,
+) -> List<u8> {
   require width * height <= image.max_pixels
-  claim result.size == 16 + 8 * width.ceil_div(4) * height.ceil_div(4)
+  claim result.size == stored_size(width, height, with_levels)
+  claim (result[7] == 2) == with_levels
   claim adds_up(result) and result.load_le32(8) == width and result.load_le32(12) == height
   claim every row in 0..height.ceil_div(4) {
     every column in 0..width.ceil_div(4) {
@@ -70,9 +79,13 @@ pub fn encode_by(width: Side, height: Side, colour_at: pure fn(Int, Int) -> Colo
     }
   }
 
-  head = Header { width, height, has_levels: false }
+  head = Header { width, height, has_levels: with_levels }
   var stored = List.filled(header_bytes + head.tile_count() * tile_bytes, u8(0))
   head.write(edit stored)
+  if with_levels {
+    encode_levels(edit stored[header_bytes..], width, height, rows_per_step(width), colour_at)
+    return stored
+  }
 
   row_bytes = tiles_along(width) * tile_bytes
   edit tiles = stored[header_bytes..]

@@ -1,7 +1,7 @@
 // A plain model of levels, from the rules in NOTES.md alone.
 
 import random
-import tiletex { Colour, Image, Side }
+import tiletex { Colour, Image, Side, encode }
 
 pub fn grey(value: u8) -> Colour { Colour(value, value, value) }
 
@@ -71,4 +71,15 @@ pub fn plain_shrink(source: Image) -> Image {
 // What the a'th of m parts of a line shares with the b'th of n, if the line is m * n long.
 fn overlap(a: Int, m: Int, b: Int, n: Int) -> Int {
   min((a + 1) * n, (b + 1) * m) - max(a * n, b * m)
+}
+
+// Holds each level's whole image, and encodes it alone.
+pub fn plain_levels(source: Image) -> List<u8> {
+  var maps = List<List<u8>>(), level = copy source
+  for _ in plain_sizes(source.width, source.height) {
+    maps.push(encode(level))
+    level = plain_shrink(level)
+  }
+
+  joined(maps)
 }

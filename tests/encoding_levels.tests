@@ -1,0 +1,74 @@
+import tiletex { Image, Side, encode, encode_by, open }
+import ./helpers { grey, joined, plain_levels, random_image }
+
+type SmallSide = Int where 1 <= it <= 13
+
+const footprints = [0.0, 1.0, 1.5, 2.0, 3.0, 4.0, 7.0, 8.0, 13.0, 16.0, 99.0, F64.infinity()]
+
+fn greys(width: Side, height: Side, values: [u8], with_levels: Bool = false) -> List<u8> {
+  encode(Image { width, height, pixels: values.map(grey) }, with_levels)
+}
+
+test "the sizes of small maps with levels" {
+  (width, height, count, size) = each((5, 7, 3, 64), (8, 1, 4, 56), (1, 2, 1, 24))
+  stored = encode(random_image(width, height, 1), with_levels: true)
+  expect (stored[7], open(stored).level_count, stored.size) == (2, count, size)
+}
+
+test "the levels of odd sides, worked by hand" {
+  row = [u8(0), 50, 100, 150, 250]
+  expect greys(5, 1, row, with_levels: true)
+    == joined([greys(5, 1, row), greys(2, 1, [40, 180]), greys(1, 1, [110])])
+  column = [u8(255), 90, 0]
+  expect greys(1, 3, column, with_levels: true)
+    == joined([greys(1, 3, column), greys(1, 2, [200, 30])])
+}
+
+test "levels with ties, worked by hand" {
+  row = [u8(0), 41, 0, 255]
+  expect greys(4, 1, row, with_levels: true)
+    == joined([greys(4, 1, row), greys(2, 1, [20, 128]), greys(1, 1, [74])])
+}
+
+test "both ways of encoding give each level the tiles of its image alone" (
+  width: SmallSide,
+  height: SmallSide,
+  seed: u32,
+) {
+  source = random_image(width, height, seed)
+  expected = plain_levels(source)
+  expect encode(source, with_levels: true) == expected
+  expect encode_by(width, height, (x, y) => source.pixel(x, y), with_levels: true) == expected
+}
+
+test "a thin line fades to its mean, and crosses the seam" {
+  stored = encode_by(4096, 8, (x, _) => grey(if x % 64 == 0 { 255 } else { 0 }), with_levels: true)
+  map = open(stored)
+  for (x, value) in [(8, 16), (0, 8), (4096, 8), (16, 8), (-4, 4), (4092, 4), (24, 0)] {
+    expect map.trilinear(F64(x) / 4096.0, 0.5, 16.0) == grey(u8(value))
+  }
+
+  for step in 0..8192 {
+    expect map.trilinear(F64(step) / 8192.0, 0.5, 16.0).green <= 16
+  }
+}
+
+test "each pole keeps its half's colour, at any footprint" {
+  stored = encode_by(16, 8, (_, y) => grey(if y < 4 { 255 } else { 0 }), with_levels: true)
+  map = open(stored)
+  u = each(-0.1, 0.0, 0.37, 1.0)
+  for footprint in footprints {
+    for v in [0.0, -1.0] { expect map.trilinear(u, v, footprint) == grey(255) }
+    for v in [1.0, 2.0] { expect map.trilinear(u, v, footprint) == grey(0) }
+  }
+}
+
+test "one pole's row never reaches the other pole, at any height" {
+  height = each(2..=25)
+  (white_row, far_pole) = each((0, 1.0), (height - 1, 0.0))
+  stored =
+    encode_by(3, height, (_, y) => grey(if y == white_row { 255 } else { 0 }), with_levels: true)
+  for footprint in footprints {
+    expect open(stored).trilinear(0.2, far_pole, footprint) == grey(0)
+  }
+}
