@@ -24,7 +24,9 @@ fn main() {
   source = Image { width, height, pixels }
   stored = tiletex.encode(source)
   map = tiletex.open(stored)
-  points = globe_points()
+  stored_levels = tiletex.encode(source, with_levels: true)
+  levels = tiletex.open(stored_levels)
+  (points, footprints) = globe_points()
   Console.print("{stored.size.with_commas()} bytes, PSNR {psnr(source, map).to_fixed(2)} dB")
 
   time("encode an image", () => digest(tiletex.encode(source)))
@@ -32,8 +34,23 @@ fn main() {
     digest(tiletex.encode_by(width, height, (x, y) => source.pixel(x, y)))
   })
 
-  time("globe, bilinear", () => draw_frames(points, (u, v) => map.bilinear(u, v)))
-  time("globe, nearest", () => draw_frames(points, (u, v) => map.nearest(u, v)))
+  time("encode with levels", () => digest(tiletex.encode(source, with_levels: true)))
+  time("encode odd levels", () => {
+    digest(
+      tiletex.encode_by(width - 1, height - 1, (x, y) => source.pixel(x, y), with_levels: true)
+    )
+  })
+
+  time("globe, trilinear", () => {
+    draw_frames(points, (at, u, v) => levels.trilinear(u, v, footprints[at]))
+  })
+
+  time("globe, bilinear", () => draw_frames(points, (_, u, v) => map.bilinear(u, v)))
+  time("globe, nearest", () => draw_frames(points, (_, u, v) => map.nearest(u, v)))
+  time("scattered, trilinear", () => {
+    scatter((a, b) => levels.trilinear(fraction(a), fraction(b), any_footprint(a ^ b)))
+  })
+
   time("scattered, bilinear", () => scatter((a, b) => map.bilinear(fraction(a), fraction(b))))
   time("scattered, nearest", () => scatter((a, b) => map.nearest(fraction(a), fraction(b))))
   time("scattered, pixel", () => scatter((a, b) => map.pixel(Int(a) % width, Int(b) % height)))
@@ -59,9 +76,10 @@ fn time(title: Str, work: fn() -> Int) {
   Console.print("{title.pad_end(20)} {ms.pad_start(8)} ms   answer {answer}")
 }
 
-// Where each pixel of a tilted globe lies on the map, before the globe is turned.
-fn globe_points() -> List<Point> {
-  var points = List<Point>()
+// Where each pixel of a tilted globe lies on the map, before the globe is turned, and its
+// footprint.
+fn globe_points() -> (List<Point>, List<F64>) {
+  var points = List<Point>(), footprints = List<F64>()
   for row in 0..globe_side {
     for column in 0..globe_side {
       x = (2.0 * F64(column) + 1.0) / globe_side - 1.0
@@ -71,17 +89,18 @@ fn globe_points() -> List<Point> {
       depth = (1.0 - x * x - y * y).sqrt()
       (east, north) = (x * tilt.cos() - y * tilt.sin(), x * tilt.sin() + y * tilt.cos())
       points.push(Point { u: east.atan2(depth) / tau, v: north.acos() / pi })
+      footprints.push(F64(width) / (pi * globe_side * depth))
     }
   }
 
-  points
+  (points, footprints)
 }
 
-fn draw_frames(points: [Point], sample: fn(F64, F64) -> Colour) -> Int {
+fn draw_frames(points: [Point], sample: fn(Int, F64, F64) -> Colour) -> Int {
   var frame = List.filled(points.size, Colour(0, 0, 0)), sum = 0
   for number in 0..frame_count {
     turns = F64(number) / frame_count
-    for at, point in points { frame[at] = sample(point.u + turns, point.v) }
+    for at, point in points { frame[at] = sample(at, point.u + turns, point.v) }
     sum += spot_check(frame)
   }
 
@@ -100,6 +119,9 @@ fn scatter(sample: fn(u32, u32) -> Colour) -> Int {
 }
 
 fn fraction(bits: u32) -> F64 { F64(bits) / F64(1 << 24) }
+
+// From 1 to 256, and as often between one pair of levels as another.
+fn any_footprint(bits: u32) -> F64 { (1.0 + fraction(bits)) * F64(1 << Int(bits & 7)) }
 
 fn brightness(colour: Colour) -> Int { Int(colour.red) + colour.green + colour.blue }
 
