@@ -1,4 +1,5 @@
-import ../tests/helpers { grey, plain_shrink, random_image }
+import ../tests/helpers { grey, random_image }
+import ../tests/model { plain_shrink }
 import ./image { Image }
 
 fn shrink(source: Image) -> Image {

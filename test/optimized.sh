@@ -7,7 +7,7 @@ folder=$(mktemp -d)
 trap 'rm -rf "$folder"' EXIT
 
 for flags in "" --no-avx512; do
-  for script in strips large_maps; do
+  for script in strips large_maps large_levels; do
     stet build "test/$script.stet" $flags -o "$folder/$script"
     "$folder/$script"
   done

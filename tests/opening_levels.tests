@@ -1,7 +1,8 @@
 import sim
 import tasks
 import tiletex { open }
-import ./helpers { header, joined, random_levels }
+import ./helpers { random_levels }
+import ./model { header, joined }
 
 type SmallSide = Int where 1 <= it <= 40
 
