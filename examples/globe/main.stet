@@ -26,11 +26,11 @@ fn main() -> u8 {
   // The planet is compressed as it's invented, so its map is never held at full size.
   stored = tiletex.encode_by(map_width, map_height, (x, y) => {
     planet.colour_at(options.seed, (F64(x) + 0.5) / map_width, (F64(y) + 0.5) / map_height)
-  })
+  }, with_levels: true)
 
   map = tiletex.open(stored)
   Console.print(
-    "The map has {map.width} by {map.height} pixels, in {stored.size.with_commas()} bytes."
+    "The map has {map.width} by {map.height} pixels and {map.level_count} levels, in {stored.size.with_commas()} bytes."
   )
 
   frames = List.filled_by(frame_count, n => scene.render(map, picture_side, F64(n) / frame_count))

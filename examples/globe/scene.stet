@@ -18,11 +18,13 @@ const subsamples = [vec2(0.375, 0.125), vec2(0.875, 0.375), vec2(0.625, 0.875), 
 
 // Draws a square picture of the globe after so many turns to the east.
 pub fn render(map: Texture, side: Side, turns: F64) -> Image {
+  pixel_size = 2.9 / F32(side)
+  sample_size = pixel_size / F32(subsamples.size).sqrt()  // A whole pixel's would blur it twice.
   pixels = parallel.filled_by(side * side, at => {
     var light = black
     for offset in subsamples {
-      place = (vec2(F32(at % side), F32(at / side)) + offset) * (2.9 / F32(side))
-      light = light + light_at(map, vec2(place.x - 1.45, 1.25 - place.y), turns)
+      place = (vec2(F32(at % side), F32(at / side)) + offset) * pixel_size
+      light = light + light_at(map, vec2(place.x - 1.45, 1.25 - place.y), sample_size, turns)
     }
 
     to_colour(light * (1 / F32(subsamples.size)))
@@ -31,16 +33,19 @@ pub fn render(map: Texture, side: Side, turns: F64) -> Image {
   Image { width: side, height: side, pixels }
 }
 
-fn light_at(map: Texture, point: Vec2, turns: F64) -> Rgb {
-  globe(map, point, turns) else frame(point) else stand(point) else room(point)
+fn light_at(map: Texture, point: Vec2, sample_size: F32, turns: F64) -> Rgb {
+  globe(map, point, sample_size, turns) else frame(point) else stand(point) else room(point)
 }
 
-fn globe(map: Texture, point: Vec2, turns: F64) -> Rgb? {
+fn globe(map: Texture, point: Vec2, sample_size: F32, turns: F64) -> Rgb? {
   normal = try bulge(point)
   upright = untilted(point)
   u = F64(upright.x.atan2(normal.z)) / tau - turns
   v = F64(vec2(upright.x, normal.z).length().atan2(upright.y)) / pi
-  lit(to_light(map.bilinear(u, v)), normal, 0.16)
+
+  // Towards the rim the surface slopes away, so a sample spans more of it.
+  footprint = F64(sample_size / normal.z) * F64(map.width) / tau
+  lit(to_light(map.trilinear(u, v, footprint)), normal, 0.16)
 }
 
 // The half ring that holds the globe, and the pin through its poles.
