@@ -13,7 +13,7 @@
 // buffer no tile crosses a cache line.
 
 import ./image { Side }
-import ./levels { LevelCount, count_levels, next_height, next_width }
+import ./levels { LevelCount, count_levels, next_height, next_width, smaller_bytes, smaller_levels }
 import ./tile { tile_bytes, tile_side }
 
 pub const header_bytes = 16
@@ -54,10 +54,18 @@ pub fn Header.level_count(self) -> LevelCount {
 
 // How many tiles there are in all the levels.
 pub fn Header.tile_count(self) -> Int {
-  var count = 0, width = @width, height = @height
-  for _ in 0..@level_count() {
-    count += tiles_along(width) * tiles_along(height)
+  spec smaller = if @has_levels { smaller_bytes(@width, @height) } else { 0 }
+  spec all_bytes = 8 * tiles_along(@width) * tiles_along(@height) + smaller
+  claim 8 * result == all_bytes
+
+  var width: Side = @width, height: Side = @height
+  var count = tiles_along(width) * tiles_along(height)
+  for level in 1..@level_count() {
+    invariant 8 * count + (if @has_levels { smaller_bytes(width, height) } else { 0 }) == all_bytes
+    invariant if @has_levels { level + smaller_levels(width, height) == @level_count() }
+
     (width, height) = (next_width(width), next_height(height))
+    count += tiles_along(width) * tiles_along(height)
   }
 
   count

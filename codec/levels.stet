@@ -47,7 +47,7 @@ pub spec fn smaller_levels(width: Side, height: Side) -> Int {
 // How many bytes those levels take.
 pub spec fn smaller_bytes(width: Side, height: Side) -> Int {
   decreases width + height
-  claim result >= 0
+  claim 0 <= result <= width * height + 8 * (width + height)
 
   if width == 1 and height <= 2 { return 0 }
   (across, down) = (width_after(width), height_after(height))
