@@ -4,6 +4,7 @@ import ./codec/address {
   column_at, columns_are_around, most_turns, rounds_to, row_at, rows_are_around,
 }
 import ./codec/block { block_in, squared_error }
+import ./codec/footprint { detail_at, power_of_two_is_one_level }
 import ./codec/guess { first_guess }
 import ./codec/sampler { mix_colours }
 import ./codec/tile { Tile }
@@ -87,4 +88,25 @@ pub proof fn bilinear_mixes_around_the_point(map: Texture, u: F64, v: F64, acros
 // The map repeats to the east and west, and each pole's own row goes on beyond it.
 spec fn on_globe(map: Texture, x: Int, y: Int) -> Colour {
   map.pixel(x.floor_mod(map.width), y.clamp(0, map.height - 1))
+}
+
+// Each channel of a sample with a footprint lies between those of the two levels that it mixes.
+pub proof fn trilinear_lies_between_its_levels(map: Texture, u: F64, v: F64, footprint: F64) {
+  require u.is_finite(), v.is_finite(), footprint >= 0.0
+
+  spec level = detail_at(footprint, map.level_count).level
+  spec a = map.level(level).bilinear(u, v)
+  spec b = map.level(min(level + 1, map.level_count - 1)).bilinear(u, v)
+  spec mixed = map.trilinear(u, v, footprint)
+  claim min(a.red, b.red) <= mixed.red <= max(a.red, b.red)
+  claim min(a.green, b.green) <= mixed.green <= max(a.green, b.green)
+  claim min(a.blue, b.blue) <= mixed.blue <= max(a.blue, b.blue)
+}
+
+// At a footprint of 2^k, a sample is exactly level k's colour.
+pub proof fn trilinear_meets_each_level(map: Texture, u: F64, v: F64, level: Size) {
+  require u.is_finite(), v.is_finite(), level < map.level_count
+  claim map.trilinear(u, v, F64(1 << level)) == map.level(level).bilinear(u, v)
+
+  power_of_two_is_one_level(level, map.level_count)
 }

@@ -10,7 +10,7 @@ import ./codec/footprint { Detail, detail_at, mix_levels }
 import ./codec/header { Header, header_bytes, tiles_along }
 import ./codec/image
 import ./codec/levels {
-  level_height, level_width, next_height, next_width, smaller_bytes, smaller_levels,
+  level_height, level_start, level_width, next_height, next_width, smaller_bytes, smaller_levels,
 }
 import ./codec/lookup
 import ./codec/refit { is_no_worse_than_guess }
@@ -116,8 +116,8 @@ pub type Texture {
   pub readonly width: Side,
   pub readonly height: Side,
   pub readonly level_count: LevelCount,
-  tiles: [u8],          // level 0's
-  smaller_tiles: [u8],  // those of all the levels after it
+  tiles: [u8],      // level 0's
+  all_tiles: [u8],  // those, and then each smaller level's
   columns: Ruler,
   rows: Ruler,
 }
@@ -125,9 +125,10 @@ pub type Texture {
     columns.inner <= (width - 1) * full_weight,
     rows.inner <= (height - 1) * full_weight
   claim @columns == Ruler(@width) and @rows == Ruler(@height)
+  claim @tiles.size <= @all_tiles.size and @tiles == @all_tiles[..@tiles.size]
   claim if @level_count > 1 {
     @level_count == 1 + smaller_levels(@width, @height)
-      and @smaller_tiles.size == smaller_bytes(@width, @height)
+      and @all_tiles.size == @tiles.size + smaller_bytes(@width, @height)
   }
 
 // Reads only the header, so it's quick for a map of any size, and copies nothing.
@@ -168,7 +169,7 @@ inline fn texture_of(
     height,
     level_count,
     tiles: all_tiles[..size],
-    smaller_tiles: all_tiles[size..],
+    all_tiles,
     columns: Ruler(width),
     rows: Ruler(height),
   }
@@ -197,6 +198,7 @@ pub inline fn Texture.level(self, number: Int) -> Texture {
   claim result.width == level_width(@width, number)
     and result.height == level_height(@height, number)
   claim result.level_count == @level_count - number
+  claim result.all_tiles == @all_tiles[level_start(@width, @height, number)..]
   claim never allocates
   claim never panics
 
@@ -209,7 +211,7 @@ pub inline fn Texture.level(self, number: Int) -> Texture {
 inline fn Texture.next_level(self) -> Texture {
   require @level_count > 1
 
-  texture_of(next_width(@width), next_height(@height), @level_count - 1, @smaller_tiles)
+  texture_of(next_width(@width), next_height(@height), @level_count - 1, @all_tiles[@tiles.size..])
 }
 
 // Returns one pixel, counted from the top left. It reads one tile, and blends one colour.
@@ -286,6 +288,14 @@ fn Texture.bilinear_anywhere(self, u: F64, v: F64) -> Colour {
 // levels whose pixels are nearest to that size. The footprint may be infinite.
 pub fn Texture.trilinear(self, u: F64, v: F64, footprint: F64) -> Colour {
   require u.is_finite(), v.is_finite(), footprint >= 0.0
+
+  spec detail = detail_at(footprint, @level_count)
+  claim result == mix_levels(
+    @level(detail.level).bilinear(u, v),
+    @level(min(detail.level + 1, @level_count - 1)).bilinear(u, v),
+    detail.next_share,
+  )
+
   claim never allocates
   claim never panics
 
@@ -293,6 +303,7 @@ pub fn Texture.trilinear(self, u: F64, v: F64, footprint: F64) -> Colour {
   larger = @level(level)
   colour = larger.bilinear(u, v)
   if next_share == 0 { return colour }
+  prove identical(larger.next_level(), @level(level + 1))
   mix_levels(colour, larger.next_level().bilinear(u, v), next_share)
 }
 

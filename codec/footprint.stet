@@ -20,10 +20,28 @@ pub inline fn detail_at(footprint: F64, level_count: LevelCount) -> Detail {
   claim 0 <= result.level < level_count
   claim if result.next_share > 0 { result.level + 1 < level_count }
 
-  // Scaling by a power of two is exact, so the only rounding is the share's.
-  span = (footprint * one_pixel).to_int_clamped(one_pixel, one_pixel << (level_count - 1))
+  spec exact = max(in_512ths(footprint), 512)
+  spec scale = 1 << result.level
+  claim 512 * scale <= exact
+  claim if result.level + 1 < level_count {
+    exact < 1024 * scale and -scale < (512 + 2 * result.next_share) * scale - exact <= scale
+  }
+
+  span = in_512ths(footprint).clamp(one_pixel, one_pixel << (level_count - 1))
   level = (span >> (fraction_bits + 1)).bit_width()
   Detail { level, next_share: ((span >> level) - one_pixel + 1) >> 1 }
+}
+
+// Rounds down, and stops above the last level that any map has. Scaling by a power of two is exact.
+inline fn in_512ths(footprint: F64) -> Int {
+  (footprint * one_pixel).to_int_clamped(0, one_pixel << 32)
+}
+
+pub proof fn power_of_two_is_one_level(level: Size, level_count: LevelCount) {
+  require level < level_count
+  claim detail_at(F64(1 << level), level_count) == Detail { level, next_share: 0 }
+
+  prove in_512ths(F64(1 << level)) == 512 << level by { cases level }
 }
 
 pub inline fn mix_levels(larger: Colour, smaller: Colour, share: Share) -> Colour {

@@ -35,6 +35,15 @@ pub spec fn level_height(height: Side, level: Int) -> Side {
   if level <= 0 { height } else { height_after(level_height(height, level - 1)) }
 }
 
+// How many bytes the levels before this one take.
+pub spec fn level_start(width: Side, height: Side, level: Int) -> Int {
+  claim result >= 0
+
+  if level <= 0 { return 0 }
+  (across, down) = (level_width(width, level - 1), level_height(height, level - 1))
+  level_start(width, height, level - 1) + 8 * across.ceil_div(4) * down.ceil_div(4)
+}
+
 // How many levels follow one of this size.
 pub spec fn smaller_levels(width: Side, height: Side) -> Int {
   decreases width + height
