@@ -3,16 +3,25 @@
 import ./codec/address {
   column_at, columns_are_around, most_turns, rounds_to, row_at, rows_are_around,
 }
+import ./codec/bands { holds_level }
 import ./codec/block { block_in, squared_error }
 import ./codec/footprint { detail_at, power_of_two_is_one_level }
 import ./codec/guess { first_guess }
+import ./codec/levels { level_start, smaller_levels }
+import ./codec/picture { picture_in }
+import ./codec/refit { is_no_worse_than_guess }
+import ./codec/rows { is_block_at }
 import ./codec/sampler { mix_colours }
+import ./codec/shrink { level_picture }
 import ./codec/tile { Tile }
 import ./tiletex { Colour, Image, Texture, encode, open }
 
 // What `encode` writes is never refused.
-pub proof fn encoded_map_opens(source: Image) {
-  claim open(encode(source)).width == source.width and open(encode(source)).height == source.height
+pub proof fn encoded_map_opens(source: Image, with_levels: Bool) {
+  spec map = open(encode(source, with_levels))
+  claim map.width == source.width and map.height == source.height
+  claim map.level_count
+    == if with_levels { 1 + smaller_levels(source.width, source.height) } else { 1 }
 }
 
 // No tile comes back with more error than its first guess had.
@@ -26,12 +35,61 @@ pub proof fn refitting_adds_no_error(source: Image, column: Size, row: Size) {
   stored = encode(source)
   map = open(stored)
   tile = Tile.from_word(stored.load_le64(16 + 8 * (row * source.width.ceil_div(4) + column)))
+  error_is_read_back(source, map, tile, column, row)
+}
+
+// The same holds on each level, where `image` is the source after shrinking it that many times.
+pub proof fn refitting_adds_no_error_to_a_level(
+  source: Image,
+  level: Size,
+  image: Image,
+  column: Size,
+  row: Size,
+) {
+  require level <= smaller_levels(source.width, source.height)
+  require level_picture(picture_in(source), level)
+    .is_given_by(image.width, image.height, (x, y) => image.pixel(x, y))
+  require 4 * column < image.width, 4 * row < image.height
+
+  spec pixels = block_in(image, column, row)
+  claim tile_error(image, open(encode(source, true)).level(level), column, row)
+    <= pixels.least_error(first_guess(pixels))
+
+  stored = encode(source, true)
+  map = open(stored).level(level)
+  whole = level_picture(picture_in(source), level)
+  start = level_start(source.width, source.height, level)
+  number = row * image.width.ceil_div(4) + column
+  word = stored.load_le64(16 + start + 8 * number)
+  prove map.width == image.width and map.height == image.height
+  prove holds_level(stored[16..], picture_in(source), level)
+  prove number < whole.tile_count()
+  prove whole.is_tile(
+    stored[16..][start..start + 8 * whole.tile_count()].load_le64(8 * number),
+    number,
+  )
+  prove whole.is_tile(word, number)
+  prove number / image.width.ceil_div(4) == row and number % image.width.ceil_div(4) == column
+  prove is_block_at(pixels, whole.width, whole.height, column, row, (x, y) => whole.at(x, y))
+  prove is_no_worse_than_guess(pixels, Tile.from_word(word))
+  error_is_read_back(image, map, Tile.from_word(word), column, row)
+}
+
+proof fn error_is_read_back(source: Image, map: Texture, tile: Tile, column: Size, row: Size) {
+  require map.width == source.width, map.height == source.height
+  require 4 * column < source.width, 4 * row < source.height
+  require every slot in 0..16 {
+    (x, y) = (4 * column + slot % 4, 4 * row + slot / 4)
+    if x < map.width and y < map.height { map.pixel(x, y) == tile.colour(slot) }
+  }
+
+  spec pixels = block_in(source, column, row)
+  claim tile_error(source, map, column, row) == pixels.error(tile)
+
   prove every slot in 0..16 {
     pixel_error(source, map, 4 * column + slot % 4, 4 * row + slot / 4)
       == pixels.pixel_error(tile, slot)
   }
-
-  prove tile_error(source, map, column, row) == pixels.error(tile)
 }
 
 spec fn tile_error(source: Image, map: Texture, column: Int, row: Int) -> Int {

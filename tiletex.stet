@@ -4,7 +4,7 @@
 pub module
 
 import ./codec/address { Ruler, full_weight, weight_bits }
-import ./codec/bands { encode_levels, rows_per_step }
+import ./codec/bands { encode_levels, holds_level, rows_per_step }
 import ./codec/block { block_in }
 import ./codec/footprint { Detail, detail_at, mix_levels }
 import ./codec/header { Header, header_bytes, tiles_along }
@@ -13,6 +13,7 @@ import ./codec/levels {
   level_height, level_start, level_width, next_height, next_width, smaller_bytes, smaller_levels,
 }
 import ./codec/lookup
+import ./codec/picture { Picture, picture_in }
 import ./codec/refit { is_no_worse_than_guess }
 import ./codec/rows { encode_row, is_block_at, is_fitted }
 import ./codec/sampler
@@ -35,15 +36,22 @@ pub fn encode(source: Image, with_levels: Bool = false) -> List<u8> {
   claim adds_up(result)
     and result.load_le32(8) == source.width
     and result.load_le32(12) == source.height
-  claim every row in 0..source.height.ceil_div(4) {
+  claim with_levels or every row in 0..source.height.ceil_div(4) {
     every column in 0..source.width.ceil_div(4) {
       word = result.load_le64(16 + 8 * (row * source.width.ceil_div(4) + column))
       is_no_worse_than_guess(block_in(source, column, row), Tile.from_word(word))
     }
   }
 
+  claim if with_levels {
+    every level in 0..1 + smaller_levels(source.width, source.height) {
+      holds_level(result[16..], picture_in(source), level)
+    }
+  }
+
   claim never panics
 
+  prove picture_in(source).is_given_by(source.width, source.height, (x, y) => source.pixel(x, y))
   prove every row in 0..source.height.ceil_div(4) {
     every column in 0..source.width.ceil_div(4) {
       is_block_at(
@@ -72,10 +80,18 @@ pub fn encode_by(
   claim result.size == stored_size(width, height, with_levels)
   claim (result[7] == 2) == with_levels
   claim adds_up(result) and result.load_le32(8) == width and result.load_le32(12) == height
-  claim every row in 0..height.ceil_div(4) {
+  claim with_levels or every row in 0..height.ceil_div(4) {
     every column in 0..width.ceil_div(4) {
       word = result.load_le64(16 + 8 * (row * width.ceil_div(4) + column))
       is_fitted(word, width, height, column, row, colour_at)
+    }
+  }
+
+  claim every source: Picture {
+    if with_levels and source.is_given_by(width, height, colour_at) {
+      every level in 0..1 + smaller_levels(width, height) {
+        holds_level(result[16..], source, level)
+      }
     }
   }
 

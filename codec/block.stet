@@ -68,7 +68,7 @@ pub spec fn block_in(source: Image, column: Size, row: Size) -> Block {
   Block { channels, is_inside }
 }
 
-spec fn pixel_or_black(source: Image, x: Int, y: Int) -> Colour {
+pub spec fn pixel_or_black(source: Image, x: Int, y: Int) -> Colour {
   if 0 <= x < source.width and 0 <= y < source.height { source.pixel(x, y) } else { black }
 }
 
