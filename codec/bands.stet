@@ -90,6 +90,8 @@ fn follow_first(edit bands: [Band], edit tiles: [u8]) {
 
   for level in 1..bands.size {
     invariant are_laid_out(bands, width, height, tiles.size) and keep_up(bands, level)
+
+    // Each band goes on holding its own level's rows, and no move spoils another level's tiles.
     invariant every source: Picture {
       if are_right(old bands, source, old tiles) { are_right(bands, source, tiles) }
     }
@@ -101,7 +103,6 @@ fn follow_first(edit bands: [Band], edit tiles: [u8]) {
       if are_right(was, source, before) { are_right(bands, source, tiles) }
     } by {
       prove was[level - 1].holds(level_picture(source, level - 1))
-      prove bands[level].is_right(shrunk(level_picture(source, level - 1)), tiles)
       stay_right(was, bands, source, before, tiles, level)
     }
   }
@@ -277,10 +278,6 @@ fn Band.encode(self, edit tiles: [u8], first_row: Size) {
     @encode_one_row(edit part, first_row + offset / row_bytes)
   })
 
-  prove every number in 0..done {
-    tiles.load_le64(8 * number) == (old tiles).load_le64(8 * number)
-  }
-
   prove every number in done..count { @is_tile(tiles.load_le64(8 * number), number) }
 }
 
@@ -291,8 +288,6 @@ fn Band.encode_one_row(self, edit tiles: [u8], row: Size) {
   spec first = row * tiles_along(@width)
   claim every number in first..first + tiles_along(@width) {
     @is_tile(tiles.load_le64(8 * (number - first)), number)
-  } by {
-    fits_the_whole(self, tiles.load_le64(8 * (number - first)), number - first, row)
   }
 
   claim never panics

@@ -41,7 +41,7 @@ pub proof fn power_of_two_is_one_level(level: Size, level_count: LevelCount) {
   require level < level_count
   claim detail_at(F64(1 << level), level_count) == Detail { level, next_share: 0 }
 
-  prove in_512ths(F64(1 << level)) == 512 << level by { cases level }
+  prove in_512ths(F64(1 << level)) == 512 << level
 }
 
 pub inline fn mix_levels(larger: Colour, smaller: Colour, share: Share) -> Colour {

@@ -31,6 +31,7 @@ pub spec fn Picture.has_rows(
 ) -> Bool {
   opaque
 
+  // With ranges here, the prover can't tell that x and y fit `colour_at`'s parameters.
   every y: u32 {
     every x: u32 {
       if top <= y < bottom and x < @width { @at(x, y) == colour_at(x, y) }

@@ -95,8 +95,6 @@ proof fn start_right(bands: [Band], width: Side, height: Side, tiles: [u8]) {
   claim keep_up(bands, 0)
   claim every source: Picture {
     if source.width == width and source.height == height { are_right(bands, source, tiles) }
-  } by {
-    prove every k in 0..bands.size { bands[k].is_right(level_picture(source, k), tiles) }
   }
 }
 
@@ -115,10 +113,6 @@ proof fn stay_laid_out(
   require if level > 0 { bands[level].bottom == bands[level - 1].rows_supplied() }
   claim are_laid_out(bands, width, height, tiles.size)
   claim keep_up(bands, level + 1)
-
-  prove every k in 0..bands.size {
-    bands[k].end() == was[k].end() and bands[k].start == was[k].start
-  }
 }
 
 proof fn stay_right(
@@ -135,11 +129,6 @@ proof fn stay_right(
 
   prove every k in 0..was.size {
     if k != level { was[k].is_right(level_picture(source, k), tiles) }
-  } by {
-    prove was[k].is_right(level_picture(source, k), before)
-    prove was[k].end() <= was[level].start or was[level].end() <= was[k].start
-    prove was[k].end() <= tiles.size
-    prove tiles[was[k].start..was[k].end()] == before[was[k].start..was[k].end()]
   }
 }
 
@@ -153,8 +142,6 @@ proof fn end_right(bands: [Band], width: Side, height: Side, tiles: [u8]) {
     }
   } by {
     all_finish(bands, width, height, tiles.size, k)
-    prove bands[0].is_right(source, tiles)
-    prove bands[k].is_right(level_picture(source, k), tiles)
   }
 }
 
@@ -164,24 +151,4 @@ proof fn all_finish(bands: [Band], width: Side, height: Side, size: Int, level: 
   claim bands[level].bottom == bands[level].height
 
   if level > 0 { all_finish(bands, width, height, size, level - 1) }
-}
-
-// A tile depends only on its own pixels, so the band's are as good as the whole picture's.
-proof fn fits_the_whole(band: Band, word: u64, column: Int, row: Size) {
-  require 0 <= column < tiles_along(band.width), row < band.finished_rows(), band.top <= 4 * row
-  require is_fitted(word, band.width, band.height, column, row, (x, y) => band.pixel(x, y))
-
-  spec number = row * tiles_along(band.width) + column
-  claim band.is_tile(word, number)
-
-  prove number / tiles_along(band.width) == row and number % tiles_along(band.width) == column
-  prove every whole: Picture {
-    if band.holds(whole) { whole.is_tile(word, number) }
-  } by {
-    prove every pixels: Block {
-      if is_block_at(pixels, band.width, band.height, column, row, (x, y) => whole.at(x, y)) {
-        is_block_at(pixels, band.width, band.height, column, row, (x, y) => band.pixel(x, y))
-      }
-    }
-  }
 }

@@ -35,8 +35,6 @@ pub proof fn shrinking_takes_the_mean(larger: Picture, x: Size, y: Size, channel
       overlap(x, column, larger.width, smaller.width)
         * value_of(larger.at(column, rows.place(down)), channel)
     })
-  } by {
-    cases down
   }
 
   prove sum == total(under, columns, rows, channel)
