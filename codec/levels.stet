@@ -13,6 +13,9 @@ pub inline fn next_height(height: Side) -> Side { max(height >> 1, min(height, 2
 pub fn count_levels(width: Side, height: Side) -> LevelCount {
   claim result == 1 + smaller_levels(width, height)
 
+  // An importer proves this again, and its search doesn't find the induction alone.
+  proof each_level_drops_a_bit(width, height)
+
   // After k halvings, the width can shrink if it began at 2 << k or more, and the height at 3 << k.
   1 + max(width / 2, height / 3).bit_width()
 }
@@ -61,4 +64,20 @@ pub spec fn smaller_bytes(width: Side, height: Side) -> Int {
   if width == 1 and height <= 2 { return 0 }
   (across, down) = (width_after(width), height_after(height))
   8 * across.ceil_div(4) * down.ceil_div(4) + smaller_bytes(across, down)
+}
+
+proof fn each_level_drops_a_bit(width: Side, height: Side) {
+  decreases width + height
+
+  spec most = max(width / 2, height / 3)
+  claim smaller_levels(width, height) == most.bit_width()
+
+  if most > 0 {
+    // A level halves `most`, which drops one of its bits.
+    prove max(width_after(width) / 2, height_after(height) / 3) == most / 2
+      and most.bit_width() == 1 + (most / 2).bit_width()
+
+    // The levels after it drop the rest.
+    each_level_drops_a_bit(width_after(width), height_after(height))
+  }
 }
