@@ -148,7 +148,7 @@ pub type Texture {
   }
 
 // Reads only the header, so it's quick for a map of any size, and copies nothing.
-pub fn open(stored: [u8]) -> Texture fails Malformed {
+pub inline fn open(stored: [u8]) -> Texture fails Malformed {
   claim succeeds == adds_up(stored)
   claim if succeeds {
     result.width == stored.load_le32(8) and result.height == stored.load_le32(12)

@@ -53,26 +53,28 @@ pub fn Header.level_count(self) -> LevelCount {
 }
 
 // How many tiles there are in all the levels.
-pub fn Header.tile_count(self) -> Int {
-  spec smaller = if @has_levels { smaller_bytes(@width, @height) } else { 0 }
-  spec all_bytes = 8 * tiles_along(@width) * tiles_along(@height) + smaller
-  claim 8 * result == all_bytes
+pub inline fn Header.tile_count(self) -> Int {
+  smaller = if @has_levels { smaller_tile_count(@width, @height) } else { 0 }
+  tiles_along(@width) * tiles_along(@height) + smaller
+}
 
-  var width: Side = @width, height: Side = @height
-  var count = tiles_along(width) * tiles_along(height)
-  for level in 1..@level_count() {
-    invariant 8 * count + (if @has_levels { smaller_bytes(width, height) } else { 0 }) == all_bytes
-    invariant if @has_levels { level + smaller_levels(width, height) == @level_count() }
+fn smaller_tile_count(width: Side, height: Side) -> Int {
+  claim 8 * result == smaller_bytes(width, height)
 
-    (width, height) = (next_width(width), next_height(height))
-    count += tiles_along(width) * tiles_along(height)
+  var across: Side = width, down: Side = height, count = 0
+  for level in 1..count_levels(width, height) {
+    invariant 8 * count + smaller_bytes(across, down) == smaller_bytes(width, height)
+    invariant level + smaller_levels(across, down) == count_levels(width, height)
+
+    (across, down) = (next_width(across), next_height(down))
+    count += tiles_along(across) * tiles_along(down)
   }
 
   count
 }
 
 // Reads a stored map's header, and checks it against the length of the whole map.
-pub fn Header.read(stored: [u8]) -> Header fails Malformed {
+pub inline fn Header.read(stored: [u8]) -> Header fails Malformed {
   if stored.size < header_bytes { fail :short_header }
   if not stored.starts_with(magic) { fail :wrong_magic }
   version = stored[7]
