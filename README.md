@@ -2,7 +2,7 @@
 
 A fixed-rate texture codec whose maps are sampled while they're still compressed. It suits a renderer that touches scattered points of a large map and has little memory, such as one that draws a spinning globe.
 
-Each tile of 4 by 4 pixels takes 8 bytes: two RGB565 endpoint colours, and a 2-bit index for each pixel, which picks one of four blends of them. That's a sixth of the size of 8-bit RGB. It's lossy, and has no alpha, mipmaps or checksum.
+Each tile of 4 by 4 pixels takes 8 bytes: two RGB565 endpoint colours, and a 2-bit index for each pixel, which picks one of four blends of them. That's a sixth of the size of 8-bit RGB. It's lossy, and has no alpha or checksum. A map can also carry smaller levels of itself (mipmaps), so that it doesn't flicker when it's drawn small.
 
 ## Using it
 
@@ -18,6 +18,10 @@ fn main() {
   map = tiletex.open(stored)  // This borrows the bytes, and decodes nothing.
   Console.print("{map.pixel(200, 50)}")
   Console.print("{map.bilinear(1.25, 0.5)}")  // A turn and a quarter along the equator
+
+  with_levels = tiletex.encode(image, with_levels: true)  // 21,880 bytes
+  small = tiletex.open(with_levels)
+  Console.print("{small.trilinear(1.25, 0.5, 6.0)}")  // For a screen pixel that spans 6 of the map's
 }
 ```
 
@@ -25,13 +29,19 @@ fn main() {
 |-|-|
 | `encode(image)` | Compresses an `Image { width, height, pixels }`, on all cores. |
 | `encode_by(width, height, (x, y) => colour)` | The same, for a map that's never held uncompressed. |
-| `open(bytes)` | Returns a `Texture` in constant time, or fails with `Malformed`. To keep a map, keep its bytes, and open them when you need it. |
+| `encode(…, with_levels: true)`, and the same for `encode_by` | Also stores the smaller levels, which usually add a third to the size. |
+| `open(bytes)` | Reads only the header, and returns a `Texture` or fails with `Malformed`. To keep a map, keep its bytes, and open them when you need it. |
 | `map.pixel(x, y)` | Reads one pixel, counted from the top left. |
 | `map.nearest(u, v)` | Reads the pixel that a point lies in. |
 | `map.bilinear(u, v)` | Mixes the four pixels around a point. |
+| `map.trilinear(u, v, footprint)` | Mixes the `bilinear` colours of the two levels that suit a footprint. |
 | `map.decode()` | Returns the whole `Image`, on all cores. |
+| `map.level_count` | How many levels there are, which is 1 for a map without levels. |
+| `map.level(k)` | Borrows level `k` as a map of its own, whose levels are that one and those after it. |
 
 `u` goes from 0 at the left edge to 1 at the right, and wraps, so filtering crosses the seam. `v` goes from 0 at the top to 1 at the bottom, and stops at those poles. A pixel outside the map, or a `u` or `v` that's infinite or NaN, is the caller's mistake, and panics.
+
+Level 0 is the image, and it's what `pixel`, `nearest`, `bilinear` and `decode` read. Each next level is half as wide and half as high, down to 1 by 2, which keeps the poles apart. A footprint is how many of level 0's pixels one screen pixel spans. Up to 1 it gives level 0, at 2^k it gives level k, and in between it mixes two levels. Anything beyond the last level's, including infinity, gives that level. A level that isn't there, or a footprint that's below 0 or NaN, panics too. NOTES.md has the exact rules.
 
 The format is described at the top of codec/header.stet and codec/tile.stet. It resembles BC1, but a GPU can't read it.
 
@@ -39,7 +49,7 @@ The format is described at the top of codec/header.stet and codec/tile.stet. It 
 
     stet build examples/globe/main.stet -o tmp/globe && tmp/globe --seed 7
 
-This invents a planet, and in a few seconds saves it turning on a desk as globe.png. That's an animated PNG of 35 MB, which a web browser will play.
+This invents a planet, and in a few seconds saves it turning on a desk as globe.png. That's an animated PNG of 35 MB, which a web browser will play. Its footprint grows towards the rim, where the surface slopes away (examples/globe/scene.stet).
 
 ## Speed
 
@@ -49,27 +59,32 @@ For a planet of 8192 by 4096 pixels, which comes back at a PSNR of 44.1 dB, on a
 
 | Work | Time |
 |-|-|
-| Encoding an image or a function, on four cores | 0.03 s |
-| A full decode, on four cores | 0.005 s |
-| 120 frames of a globe 1,000 pixels across, by `nearest`, on one core | 1.1 s |
-| The same, by `bilinear` | 2.2 s |
-| 100 million scattered calls of `pixel`, on one core | 1.8 s |
-| The same, of `nearest` | 2.7 s |
-| The same, of `bilinear` | 4.7 s |
+| Encoding an image or a function, on four cores | 0.02 s |
+| The same with levels, or at 8191 by 4095 with levels | 0.15 s |
+| A full decode, on four cores | 0.004 s |
+| 120 frames of a globe 1,000 pixels across, by `nearest`, on one core | 0.7 s |
+| The same, by `bilinear` | 1.5 s |
+| The same, by `trilinear` | 5.2 s |
+| 100 million scattered calls of `pixel`, on one core | 1.1 s |
+| The same, of `nearest` | 1.5 s |
+| The same, of `bilinear` | 2.6 s |
+| The same, of `trilinear`, with footprints scattered from 1 to 256 | 11 s |
 
-With only AVX2, encoding and decoding take about twice as long. They work on strips of 64 by 4 pixels (codec/strip/), and plain code handles the tiles that are left over, so a map that's narrower or shorter than a strip is several times slower for its size. Beyond its result, each needs only some stack on each thread.
+With only AVX2, encoding and decoding take about twice as long. They work on strips of 64 by 4 pixels (codec/strip/), and plain code handles the tiles that are left over, so a map that's narrower or shorter than a strip is several times slower for its size. Beyond its result, each needs only some stack on each thread. Encoding with levels also holds a band of each level's rows (codec/bands.stet), and needs about 4.5 MB beyond its result for this planet. Past 32,768 pixels across, that grows with the width.
 
 ## What's proved
 
-Reading:
+Reading, of a map or any of its levels:
 
-- `open` accepts exactly the data whose header and length add up.
+- `open` accepts exactly the data whose header and length add up, with or without levels.
+- A map has as many levels as the format says, and `level` returns each one's own size and tiles.
 - `pixel` returns the colour that a plain reading of its tile gives, for every map that opens, including in partial tiles.
 - A full decode equals each pixel read alone.
 - `nearest` and `bilinear` give the same colours as their plain versions, which are a few lines each, at every point.
 - `nearest` returns the pixel that a point lies in, and `bilinear` mixes the four around it, each with its own weight. That holds across the seam, and at the poles and beyond them (proved.stet).
-- `open`, `pixel`, `nearest` and `bilinear` allocate nothing.
-- No data can make those four, `encode` or `decode` panic, apart from the caller's mistakes above and running out of memory.
+- `trilinear` mixes the `bilinear` colours of the two levels around its footprint, with the weight and the rounding that NOTES.md gives. Each channel lies between theirs, and a footprint of 2^k gives exactly level k's colour (proved.stet).
+- `open`, `level`, `pixel`, `nearest`, `bilinear` and `trilinear` allocate nothing.
+- No data can make those six, `encode` or `decode` panic, apart from the caller's mistakes above and running out of memory.
 
 The parts that those plain versions are made of (codec/address.stet and codec/sampler.stet):
 
@@ -80,14 +95,16 @@ The parts that those plain versions are made of (codec/address.stet and codec/sa
 
 Encoding:
 
-- An encoded map takes 16 bytes, and 8 more for each tile, whatever it shows. It opens, with the image's width and height.
+- An encoded map takes 16 bytes, and 8 more for each tile of each level, whatever it shows. It opens, with the image's width and height, and with levels if they were asked for.
 - No tile comes back with more error than its first guess, which NOTES.md defines. That's measured between the image's own pixels and what `pixel` returns from the encoded bytes (proved.stet), so it covers strips, partial tiles and where each tile is stored.
+- The same holds on each level, against the image after it's shrunk that many times. Each channel of a shrunk pixel is the mean of those under it, weighted by area and rounded once, with halves going to the even number (codec/proofs/shrink.stet).
 - A first guess's endpoints are within 4 of the two pixels that it took in red and blue, and within 2 in green.
 
 ### Where the proofs stop
 
 - Which column a `u` picks is proved up to 10^15 turns either way. Beyond that, it's only proved to be in the map.
 - The proofs from a point to its colour leave out near ties, which the floats may send either way. For `nearest`, that's within a fiftieth of a pixel of a pixel's edge. For `bilinear`, it's within a fiftieth of a step of halfway between two steps, which are 256ths of a pixel. The proofs of the parts still cover those points.
+- A footprint's levels and weight are proved from its count of whole 512ths. Getting that count from the float is proved for powers of two, and otherwise tested, on both sides of every weight's rounding.
 - That reading allocates nothing is checked in this package's own native code, and not for JavaScript. To have it checked in your program, put `claim never allocates` on the function that samples.
 - `encode` is proved for every image. `encode_by` has the same claims on its bytes, but Stet proves them only for the functions that this project passes to it.
 - The proofs take a parallel loop to give what a plain loop would, as Stet promises.
@@ -96,6 +113,9 @@ Encoding:
 ## What's only tested
 
 - That the strip encoder gives the very same tiles as the plain one. Its first guesses and its measure of error are proved, but not its refits, which rely on floats being exact, or its endpoints for a flat tile, or how it breaks a tie. A slip there could change the bytes, but couldn't break the rules above.
+- That each level's tiles are the very ones that encoding its image alone gives, against a model that holds whole images (tests/model.stet).
+- That shrinking never carries one pole's row to the other pole.
+- That encoding 8192 by 4096 or 8191 by 4095 with levels needs under 8 MB beyond its result (test/memory.sh).
 - That the bytes and a full decode are the same on 1, 2, 3, 4, 7 and 16 cores, and that `encode_by` asks for each pixel once, and for none outside the map (test/cores.sh).
 - That `u` still wraps beyond 10^15 turns.
 - That the bits mean what the format says, against a decoder that reads one bit at a time.
@@ -104,4 +124,4 @@ Encoding:
 
 ## What's checked as it runs
 
-A pixel outside the map, a `u` or `v` that isn't finite, a size that's out of range and an `Image` with the wrong number of pixels each panic, unless the compiler can rule them out in the caller.
+A pixel outside the map, a `u` or `v` that isn't finite, a level that isn't there, a footprint that's below 0 or NaN, a size that's out of range and an `Image` with the wrong number of pixels each panic, unless the compiler can rule them out in the caller.
