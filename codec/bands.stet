@@ -5,15 +5,14 @@
 part proofs/bands
 
 import parallel
-import ./block { Block }
 import ./header { tiles_along }
 import ./image { Colour, Side, black, max_pixels }
 import ./levels {
-  count_levels, level_start, level_width, level_height, next_height, next_width, smaller_bytes,
+  count_levels, level_height, level_start, level_width, next_height, next_width, smaller_bytes,
   smaller_levels,
 }
 import ./picture { Picture }
-import ./rows { encode_row, is_block_at, is_fitted }
+import ./rows { encode_row }
 import ./shrink { level_picture, shrunk, shrunk_at, shrunk_pixel }
 import ./tile { tile_bytes, tile_side }
 
