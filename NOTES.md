@@ -30,3 +30,4 @@ These hold for each level of a map, and for a sample with a footprint.
 - Opening a map, or taking one of its levels, reads no tiles and copies nothing. A level is a map of its own, whose levels are that one and those after it. Reads without a footprint work on a map's level 0.
 - A footprint up to 1 gives level 0's `bilinear` colour. A footprint f from 2^k up to 2^(k+1) mixes those of levels k and k+1, and the latter's weight is f / 2^k - 1, to the nearest 256th. Each channel of the mix is rounded to the nearest, and in both roundings halves go up. If k is the last level, any footprint from 2^k up gives its colour, including infinity.
 - A level that isn't there, or a footprint that's below 0 or NaN, is the caller's mistake. A footprint of -0.0 counts as 0.
+- On the levels, rule 6 is about the poles' own rows, and not their hemispheres. A level of odd height has a row across the equator, which both halves of the next one share. So a map 6 high, white above and black below, ends in the greys 213 and 43. In a level at most 4 high, both poles also share their tiles' endpoints, as in any map that short.

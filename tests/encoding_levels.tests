@@ -73,3 +73,9 @@ test "one pole's row never reaches the other pole, at any height" {
     expect open(stored).trilinear(0.2, far_pole, footprint) == grey(0)
   }
 }
+
+test "a row that straddles the equator is shared by both halves" {
+  column = [u8(255), 255, 255, 0, 0, 0]
+  expect greys(1, 6, column, with_levels: true)
+    == joined([greys(1, 6, column), greys(1, 3, [255, 128, 0]), greys(1, 2, [213, 43])])
+}
