@@ -17,6 +17,7 @@ import ./codec/picture { Picture, picture_in }
 import ./codec/refit { is_no_worse_than_guess }
 import ./codec/rows { encode_row, is_block_at, is_fitted }
 import ./codec/sampler
+import ./codec/steps { footprint_at }
 import ./codec/strip/decoding { decode_strip, strip_colour }
 import ./codec/strip/vectors { lanes, strip_width }
 import ./codec/tile { Slot, Tile, tile_bytes, tile_side }
@@ -25,6 +26,7 @@ pub type LevelCount = levels.LevelCount
 
 pub type Colour = image.Colour
 pub type Image = image.Image
+pub type Point = steps.Point
 pub type Side = image.Side
 pub type Malformed = header.Malformed
 
@@ -321,6 +323,14 @@ pub fn Texture.trilinear(self, u: F64, v: F64, footprint: F64) -> Colour {
   if next_share == 0 { return colour }
   prove identical(larger.next_level(), @level(level + 1))
   mix_levels(colour, larger.next_level().bilinear(u, v), next_share)
+}
+
+// Like `trilinear` at `point`, but finds the footprint from where two neighbouring screen pixels
+// land, usually those to its right and below it. They may be across the seam, or be `point` itself.
+pub fn Texture.trilinear_from(self, point: Point, a: Point, b: Point) -> Colour {
+  require point.is_finite(), a.is_finite(), b.is_finite()
+
+  @trilinear(point.u, point.v, footprint_at(point, a, b, @width, @height))
 }
 
 // Decodes the whole map, on all cores, into six times the memory.
