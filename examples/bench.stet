@@ -3,7 +3,7 @@
 
 import math { pi, tau }
 import parallel
-import tiletex { Colour, Image, Texture }
+import tiletex { Colour, Image, Point, Texture }
 import ./globe/planet
 
 const width = 8192
@@ -13,8 +13,6 @@ const tilt = 0.41
 const frame_count = 120
 const scattered_samples = 100_000_000
 const time_per_part = 2s
-
-data Point { u: F64, v: F64 }
 
 fn main() {
   pixels = parallel.filled_by(width * height, at => {
@@ -26,7 +24,7 @@ fn main() {
   map = tiletex.open(stored)
   stored_levels = tiletex.encode(source, with_levels: true)
   levels = tiletex.open(stored_levels)
-  (points, footprints) = globe_points()
+  (points, footprints, neighbours) = globe_points()
   Console.print("{stored.size.with_commas()} bytes, PSNR {psnr(source, map).to_fixed(2)} dB")
 
   time("encode an image", () => digest(tiletex.encode(source)))
@@ -45,10 +43,25 @@ fn main() {
     draw_frames(points, (at, u, v) => levels.trilinear(u, v, footprints[at]))
   })
 
+  time("globe, neighbours", () => {
+    draw_frames(points, (at, u, v) => {
+      (a, b) = neighbours[at]
+      turns = u - points[at].u
+      levels.trilinear_from(Point(u, v), Point(a.u + turns, a.v), Point(b.u + turns, b.v))
+    })
+  })
+
   time("globe, bilinear", () => draw_frames(points, (_, u, v) => map.bilinear(u, v)))
   time("globe, nearest", () => draw_frames(points, (_, u, v) => map.nearest(u, v)))
   time("scattered, trilinear", () => {
     scatter((a, b) => levels.trilinear(fraction(a), fraction(b), any_footprint(a ^ b)))
+  })
+
+  time("scattered, neighbours", () => {
+    scatter((a, b) => {
+      (u, v, step) = (fraction(a), fraction(b), any_footprint(a ^ b))
+      levels.trilinear_from(Point(u, v), Point(u + step / width, v), Point(u, v + step / height))
+    })
   })
 
   time("scattered, bilinear", () => scatter((a, b) => map.bilinear(fraction(a), fraction(b))))
@@ -73,27 +86,36 @@ fn time(title: Str, work: fn() -> Int) {
 
   times.sort()
   ms = (times[times.size / 2].float_seconds() * 1000.0).to_fixed(1)
-  Console.print("{title.pad_end(20)} {ms.pad_start(8)} ms   answer {answer}")
+  Console.print("{title.pad_end(21)} {ms.pad_start(8)} ms   answer {answer}")
 }
 
-// Where each pixel of a tilted globe lies on the map, before the globe is turned, and its
-// footprint.
-fn globe_points() -> (List<Point>, List<F64>) {
-  var points = List<Point>(), footprints = List<F64>()
+// Where each pixel of a tilted globe lies on the map, before the globe is turned, its footprint,
+// and where the pixels to its right and below it lie.
+fn globe_points() -> (List<Point>, List<F64>, List<(Point, Point)>) {
+  var points = List<Point>(), footprints = List<F64>(), neighbours = List<(Point, Point)>()
   for row in 0..globe_side {
     for column in 0..globe_side {
-      x = (2.0 * F64(column) + 1.0) / globe_side - 1.0
-      y = 1.0 - (2.0 * F64(row) + 1.0) / globe_side
-      if x * x + y * y >= 1.0 { continue }
-
-      depth = (1.0 - x * x - y * y).sqrt()
-      (east, north) = (x * tilt.cos() - y * tilt.sin(), x * tilt.sin() + y * tilt.cos())
-      points.push(Point { u: east.atan2(depth) / tau, v: north.acos() / pi })
+      (point, depth) = on_globe(column, row) else continue
+      points.push(point)
       footprints.push(F64(width) / (pi * globe_side * depth))
+      (right, _) = on_globe(column + 1, row) else (point, depth)
+      (below, _) = on_globe(column, row + 1) else (point, depth)
+      neighbours.push((right, below))
     }
   }
 
-  (points, footprints)
+  (points, footprints, neighbours)
+}
+
+// A screen pixel's point on the map, and how far the globe bulges there. It's none off the globe.
+fn on_globe(column: Int, row: Int) -> (Point, F64)? {
+  x = (2.0 * F64(column) + 1.0) / globe_side - 1.0
+  y = 1.0 - (2.0 * F64(row) + 1.0) / globe_side
+  if x * x + y * y >= 1.0 { return none }
+
+  depth = (1.0 - x * x - y * y).sqrt()
+  (east, north) = (x * tilt.cos() - y * tilt.sin(), x * tilt.sin() + y * tilt.cos())
+  (Point(east.atan2(depth) / tau, north.acos() / pi), depth)
 }
 
 fn draw_frames(points: [Point], sample: fn(Int, F64, F64) -> Colour) -> Int {
