@@ -1,3 +1,4 @@
+import math { pi }
 import random
 
 const widest = 0xffff_ffff
@@ -63,3 +64,27 @@ test "at a pole and beyond it, half a turn of the widest map is no step" {
   v = each(-F64.max_value(), -0.0, 5e-324, 1.0, F64.max_value())
   expect is_close(footprint_at(Point(0.0, v), Point(0.5, v), Point(0.0, v), widest, widest), 0.0)
 }
+
+// Taking a fraction rounds a u that's just west of the seam, which matters most on the widest map.
+test "a tiny step at the seam is right to a millionth of a pixel" (seed: u32) {
+  var rng = random.new(seed)
+  for _ in 0..100 {
+    (from, to) = (F64(any_offset(edit rng)).ldexp(-83), F64(any_offset(edit rng)).ldexp(-83))
+    point = Point(from, 0.5)
+    exact = (to - from).abs() * F64(widest)
+    expect is_close(footprint_at(point, Point(to, 0.5), point, widest, 1), exact)
+  }
+}
+
+test "the sine is right to one part in 10^8, in both hemispheres" {
+  scale = each(0, -30)
+  for step in 0..=4096 {
+    v = (F64(step) / 8192.0).ldexp(scale)
+    exact = (pi * v).sin()
+    for found in [sine_of_pi_times(v), sine_of_pi_times(1.0 - v)] {
+      expect (found - exact).abs() <= 1e-8 * exact
+    }
+  }
+}
+
+expect [0.0, 0.5, 1.0].map(sine_of_pi_times) == [0.0, 1.0, 0.0]
