@@ -5,7 +5,7 @@ import ./codec/address {
 }
 import ./codec/bands { holds_level }
 import ./codec/block { block_in, squared_error }
-import ./codec/footprint { detail_at, power_of_two_is_one_level }
+import ./codec/footprint { Detail, detail_at, power_of_two_is_one_level }
 import ./codec/guess { first_guess }
 import ./codec/levels { level_start, smaller_levels }
 import ./codec/picture { picture_in }
@@ -13,8 +13,9 @@ import ./codec/refit { is_no_worse_than_guess }
 import ./codec/rows { is_block_at }
 import ./codec/sampler { mix_colours }
 import ./codec/shrink { level_picture }
+import ./codec/steps { footprint_at, staying_put_is_under_a_pixel }
 import ./codec/tile { Tile }
-import ./tiletex { Colour, Image, Texture, encode, open }
+import ./tiletex { Colour, Image, Point, Texture, encode, open }
 
 // What `encode` writes is never refused.
 pub proof fn encoded_map_opens(source: Image, with_levels: Bool) {
@@ -167,4 +168,20 @@ pub proof fn trilinear_meets_each_level(map: Texture, u: F64, v: F64, level: Siz
   claim map.trilinear(u, v, F64(1 << level)) == map.level(level).bilinear(u, v)
 
   power_of_two_is_one_level(level, map.level_count)
+}
+
+// Swapping a sample's two neighbours never changes its colour.
+pub proof fn neighbours_can_be_swapped(map: Texture, point: Point, a: Point, b: Point) {
+  require point.is_finite(), a.is_finite(), b.is_finite()
+  claim map.trilinear_from(point, a, b) == map.trilinear_from(point, b, a)
+}
+
+// If both neighbours are the point again, as they may be at the rim, the colour is level 0's.
+pub proof fn staying_put_gives_level_0(map: Texture, point: Point) {
+  require point.is_finite()
+  claim map.trilinear_from(point, point, point) == map.level(0).bilinear(point.u, point.v)
+
+  staying_put_is_under_a_pixel(point, map.width, map.height)
+  footprint = footprint_at(point, point, point, map.width, map.height)
+  prove detail_at(footprint, map.level_count) == Detail { level: 0, next_share: 0 }
 }

@@ -329,6 +329,9 @@ pub fn Texture.trilinear(self, u: F64, v: F64, footprint: F64) -> Colour {
 // land, usually those to its right and below it. They may be across the seam, or be `point` itself.
 pub fn Texture.trilinear_from(self, point: Point, a: Point, b: Point) -> Colour {
   require point.is_finite(), a.is_finite(), b.is_finite()
+  claim result == @trilinear(point.u, point.v, footprint_at(point, a, b, @width, @height))
+  claim never allocates
+  claim never panics
 
   @trilinear(point.u, point.v, footprint_at(point, a, b, @width, @height))
 }
