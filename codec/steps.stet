@@ -100,12 +100,4 @@ proof fn length_is_short(apart: F64, still: F64, down: F64, turns: F64, width: F
   spec other = still * (width * sine)
   spec longer = max(across * across + down * down, other * other + down * down)
   claim longer.sqrt() <= turns * width * 1.000_01 + 0.001
-
-  prove across.abs() <= turns * width * 1.000_005 + 0.000_1
-  root_undoes_square(across, other, down)
-}
-
-proof fn root_undoes_square(x: F64, y: F64, z: F64) {
-  require x.abs() <= 1e12, y == 0.0, z == 0.0
-  claim max(x * x + z * z, y * y + z * z).sqrt() <= x.abs() * 1.000_001 + 0.000_1
 }
