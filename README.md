@@ -9,7 +9,7 @@ Each tile of 4 by 4 pixels takes 8 bytes: two RGB565 endpoint colours, and a 2-b
 Add this folder to your project with `stet add DIR local/tiletex`.
 
 ```stet
-import local/tiletex { Colour, Image }
+import local/tiletex { Colour, Image, Point }
 
 fn main() {
   image = Image.filled_by(256, 128, (x, y) => Colour(u8(x), u8(2 * y), 90))
@@ -22,6 +22,10 @@ fn main() {
   with_levels = tiletex.encode(image, with_levels: true)  // 21,880 bytes
   small = tiletex.open(with_levels)
   Console.print("{small.trilinear(1.25, 0.5, 6.0)}")  // For a screen pixel that spans 6 of the map's
+
+  // Or say where a screen pixel lands, and where those to its right and below it do.
+  (here, right, below) = (Point(0.25, 0.5), Point(0.27, 0.5), Point(0.25, 0.51))
+  Console.print("{small.trilinear_from(here, right, below)}")  // Finds a footprint of 5.12
 }
 ```
 
@@ -35,6 +39,7 @@ fn main() {
 | `map.nearest(u, v)` | Reads the pixel that a point lies in. |
 | `map.bilinear(u, v)` | Mixes the four pixels around a point. |
 | `map.trilinear(u, v, footprint)` | Mixes the `bilinear` colours of the two levels that suit a footprint. |
+| `map.trilinear_from(point, a, b)` | The same at a `Point(u, v)`, with the footprint found from where two neighbouring screen pixels land. |
 | `map.decode()` | Returns the whole `Image`, on all cores. |
 | `map.level_count` | How many levels there are, which is 1 for a map without levels. |
 | `map.level(k)` | Borrows level `k` as a map of its own, whose levels are that one and those after it. |
@@ -42,6 +47,8 @@ fn main() {
 `u` goes from 0 at the left edge to 1 at the right, and wraps, so filtering crosses the seam. `v` goes from 0 at the top to 1 at the bottom, and stops at those poles. A pixel outside the map, or a `u` or `v` that's infinite or NaN, is the caller's mistake, and panics.
 
 Level 0 is the image, and it's what `pixel`, `nearest`, `bilinear` and `decode` read. Each next level is half as wide and half as high, down to 1 by 2, which keeps the poles apart. A footprint is how many of level 0's pixels one screen pixel spans. Up to 1 it gives level 0, at 2^k it gives level k, and in between it mixes two levels. Anything beyond the last level's, including infinity, gives that level. A level that isn't there, or a footprint that's below 0 or NaN, panics too. NOTES.md has the exact rules.
+
+`trilinear_from` takes the longer of the steps from the point to its two neighbours as the footprint. A step down is the difference in `v`, times the height. A step across is the difference in `u`, times the width, times sin(πv), since columns crowd together towards the poles. It's measured the short way round, so 0.999 and 0.001 are 0.002 apart, and the seam stays sharp. At the rim, where a neighbour misses the globe, pass the one on the other side, or the point again.
 
 The format is described at the top of codec/header.stet and codec/tile.stet. It resembles BC1, but a GPU can't read it.
 
@@ -70,6 +77,8 @@ For a planet of 8192 by 4096 pixels, which comes back at a PSNR of 44.1 dB, on a
 | The same, of `bilinear` | 2.6 s |
 | The same, of `trilinear`, with footprints scattered from 1 to 256 | 11 s |
 
+For either job, `trilinear_from` takes from a tenth to a half longer than `trilinear`.
+
 With only AVX2, encoding and decoding take about twice as long. They work on strips of 64 by 4 pixels (codec/strip/), and plain code handles the tiles that are left over, so a map that's narrower or shorter than a strip is several times slower for its size. Beyond its result, each needs only some stack on each thread. Encoding with levels also holds a band of each level's rows (codec/bands.stet), and needs about 4.5 MB beyond its result for this planet. Past 32,768 pixels across, that grows with the width.
 
 ## What's proved
@@ -83,8 +92,11 @@ Reading, of a map or any of its levels:
 - `nearest` and `bilinear` give the same colours as their plain versions, which are a few lines each, at every point.
 - `nearest` returns the pixel that a point lies in, and `bilinear` mixes the four around it, each with its own weight. That holds across the seam, and at the poles and beyond them (proved.stet).
 - `trilinear` mixes the `bilinear` colours of the two levels around its footprint, with the weight and the rounding that NOTES.md gives. Each channel lies between theirs, and a footprint of 2^k gives exactly level k's colour (proved.stet).
-- `open`, `level`, `pixel`, `nearest`, `bilinear` and `trilinear` allocate nothing.
-- No data can make those six, `encode` or `decode` panic, apart from the caller's mistakes above and running out of memory.
+- `trilinear_from` gives `trilinear`'s colour at its first point, for the footprint that it found. Swapping the neighbours never changes that colour, and if both are the point again, it's level 0's (proved.stet).
+- That footprint is finite and at least 0, for any finite points. It's at least the rows down to a neighbour, to one part in a million and a millionth of a pixel. How close it is to the true length is only tested.
+- A step along a row, between two `u` from 0 up to 1, is never longer than the columns on the way over the seam, to one part in 100,000 and a thousandth of a pixel (codec/steps.stet).
+- `open`, `level`, `pixel`, `nearest`, `bilinear`, `trilinear` and `trilinear_from` allocate nothing.
+- No data can make those seven, `encode` or `decode` panic, apart from the caller's mistakes above and running out of memory.
 
 The parts that those plain versions are made of (codec/address.stet and codec/sampler.stet):
 
@@ -118,6 +130,7 @@ Encoding:
 - That encoding 8192 by 4096 or 8191 by 4095 with levels needs under 8 MB beyond its result (test/memory.sh).
 - That the bytes and a full decode are the same on 1, 2, 3, 4, 7 and 16 cores, and that `encode_by` asks for each pixel once, and for none outside the map (test/cores.sh).
 - That `u` still wraps beyond 10^15 turns.
+- That the footprint which `trilinear_from` finds is right to one part in a million, or a millionth of a pixel, on maps of any size, and that the seam stays sharp for slanted steps and on other turns (codec/steps.tests).
 - That the bits mean what the format says, against a decoder that reads one bit at a time.
 - That an encoded map looks like the image. Refitting removes over a tenth of the error in noisy tiles, and a tile of one colour comes back within 1 in each channel.
 - The example.
