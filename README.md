@@ -46,7 +46,7 @@ fn main() {
 
 `u` goes from 0 at the left edge to 1 at the right, and wraps, so filtering crosses the seam. `v` goes from 0 at the top to 1 at the bottom, and stops at those poles. A pixel outside the map, or a `u` or `v` that's infinite or NaN, is the caller's mistake, and panics.
 
-Level 0 is the image, and it's what `pixel`, `nearest`, `bilinear` and `decode` read. Each next level is half as wide and half as high, down to 1 by 2, which keeps the poles apart. A footprint is how many of level 0's pixels one screen pixel spans. Up to 1 it gives level 0, at 2^k it gives level k, and in between it mixes two levels. Anything beyond the last level's, including infinity, gives that level. A level that isn't there, or a footprint that's below 0 or NaN, panics too. NOTES.md has the exact rules.
+Level 0 is the image, and it's what `pixel`, `nearest`, `bilinear` and `decode` read. Each next level is half as wide and half as high, down to 1 by 2, so that each pole keeps a row of its own. In a level at most 4 high, the poles share tiles, and one can tint the other. A footprint is how many of level 0's pixels one screen pixel spans. Up to 1 it gives level 0, at 2^k it gives level k, and in between it mixes two levels. Anything beyond the last level's, including infinity, gives that level. A level that isn't there, or a footprint that's below 0 or NaN, panics too. NOTES.md has the exact rules.
 
 `trilinear_from` takes the longer of the steps from the point to its two neighbours as the footprint. A step down is the difference in `v`, times the height. A step across is the difference in `u`, times the width, times sin(πv), since columns crowd together towards the poles. It's measured the short way round, so 0.999 and 0.001 are 0.002 apart, and the seam stays sharp. At the rim, where a neighbour misses the globe, pass the one on the other side, or the point again.
 
@@ -89,20 +89,19 @@ Reading, of a map or any of its levels:
 - A map has as many levels as the format says, and `level` returns each one's own size and tiles.
 - `pixel` returns the colour that a plain reading of its tile gives, for every map that opens, including in partial tiles.
 - A full decode equals each pixel read alone.
-- `nearest` and `bilinear` give the same colours as their plain versions, which are a few lines each, at every point.
+- The shortcuts in `nearest` and `bilinear` never change a colour: at every point, each equals a plain version of a few lines.
 - `nearest` returns the pixel that a point lies in, and `bilinear` mixes the four around it, each with its own weight. That holds across the seam, and at the poles and beyond them (proved.stet).
-- `trilinear` mixes the `bilinear` colours of the two levels around its footprint, with the weight and the rounding that NOTES.md gives. Each channel lies between theirs, and a footprint of 2^k gives exactly level k's colour (proved.stet).
+- `trilinear` picks the two levels around its footprint, and the weight that NOTES.md gives. Each channel lies between those levels' `bilinear` colours, and a footprint of 2^k gives exactly level k's (proved.stet). That the mix follows the weight is only tested.
 - `trilinear_from` gives `trilinear`'s colour at its first point, for the footprint that it found. Swapping the neighbours never changes that colour, and if both are the point again, it's level 0's (proved.stet).
-- That footprint is finite and at least 0, for any finite points. It's at least the rows down to a neighbour, to one part in a million and a millionth of a pixel. How close it is to the true length is only tested.
-- A step along a row, between two `u` from 0 up to 1, is never longer than the columns on the way over the seam, to one part in 100,000 and a thousandth of a pixel (codec/steps.stet).
+- That footprint is finite, and never less than the step down to a neighbour. The seam doesn't stretch a step along a row: from `u` = 0.999 to 0.001 counts as no more than 0.002 of the width (codec/steps.stet). That a step across counts at all, and the footprint's exact size, are only tested.
 - `open`, `level`, `pixel`, `nearest`, `bilinear`, `trilinear` and `trilinear_from` allocate nothing.
-- No data can make those seven, `encode` or `decode` panic, apart from the caller's mistakes above and running out of memory.
+- No data can make those calls, `encode` or `decode` panic, apart from the caller's mistakes above and running out of memory.
 
-The parts that those plain versions are made of (codec/address.stet and codec/sampler.stet):
+How `nearest` and `bilinear` find and mix their pixels (codec/address.stet and codec/sampler.stet):
 
 - The pixel that's chosen for a point is the one that it lies in, to within a hundredth of a pixel.
 - The two columns or rows that are mixed, with their weights, are centred on the point to the nearest 256th of a pixel, give or take a hundredth of that. Within half a pixel of a pole, and beyond it, there's only that pole's row.
-- The two columns are always neighbours, with the first following the last at the seam. The two rows are neighbours or the same, and no point reads more than one row past the equator, so the poles stay apart.
+- The two columns are always neighbours, with the first following the last at the seam. The two rows are neighbours or the same, and no point reads more than one row past the equator.
 - Each channel of a mix is the weighted mean of its four pixels, rounded once, and is never outside their range.
 
 Encoding:
@@ -115,8 +114,10 @@ Encoding:
 ### Where the proofs stop
 
 - Which column a `u` picks is proved up to 10^15 turns either way. Beyond that, it's only proved to be in the map.
-- The proofs from a point to its colour leave out near ties, which the floats may send either way. For `nearest`, that's within a fiftieth of a pixel of a pixel's edge. For `bilinear`, it's within a fiftieth of a step of halfway between two steps, which are 256ths of a pixel. The proofs of the parts still cover those points.
-- A footprint's levels and weight are proved from its count of whole 512ths. Getting that count from the float is proved for powers of two, and otherwise tested, on both sides of every weight's rounding.
+- The proofs from a point to its colour leave out near ties, which the floats may send either way. For `nearest`, that's within a fiftieth of a pixel of a pixel's edge. For `bilinear`, it's within a fiftieth of a step of halfway between two steps, which are 256ths of a pixel. The list on finding and mixing pixels still covers those points.
+- The poles are only proved to read their own rows. In a level at most 4 high, those rows share tiles, so one pole's colours can tint the other's (REVIEWS.md has an example).
+- `trilinear` first rounds its footprint down to a 512th of a pixel. That step is proved for powers of two, and otherwise tested, on both sides of every change of weight.
+- The limits on a found footprint allow for rounding, of up to one part in 100,000 and a thousandth of a pixel. The one on the seam is for `u` from 0 up to 1.
 - That reading allocates nothing is checked in this package's own native code, and not for JavaScript. To have it checked in your program, put `claim never allocates` on the function that samples.
 - `encode` is proved for every image. `encode_by` has the same claims on its bytes, but Stet proves them only for the functions that this project passes to it.
 - The proofs take a parallel loop to give what a plain loop would, as Stet promises.
