@@ -1,0 +1,41 @@
+# For scripts to source. It makes an empty project that adds this package as README.md says, and
+# moves there. Its src/map.bin is a map of 4 by 4, whose levels are white, black and white.
+
+package=$PWD
+folder=$(mktemp -d)
+trap 'rm -rf "$folder"' EXIT
+
+cd "$folder"
+stet new . tool empty > /dev/null
+stet add "$package" local/tiletex > /dev/null
+
+white='\377\377\377\377\377\377\377\377'
+black='\0\0\0\0\0\0\0\0'
+printf "tiletex\\2\\4\\0\\0\\0\\4\\0\\0\\0$white$black$white" > src/map.bin
+
+fail() {
+  echo "$1"
+  exit 1
+}
+
+# Takes a title, and a program on standard input. The release is out/main.
+is_released() {
+  cat > src/main.stet
+  stet release -o out/main > log 2>&1 || fail "$1 isn't released: $(cat log)"
+}
+
+# The same, but the release has to be refused for just one reason: the `require` of the call that's
+# named second.
+is_refused() {
+  cat > src/main.stet
+  if stet release -o out/main > log 2>&1; then fail "$1 is released"; fi
+  grep -q "error: unproved: Can't prove .*, which \`$2\` requires" log &&
+    grep -q "rejects 1 unproved guard " log || fail "$1 is refused for another reason: $(cat log)"
+}
+
+# Runs out/main, and takes the lines that it should print.
+prints() {
+  found=$(out/main)
+  expected=$(printf '%s\n' "$@")
+  [ "$found" = "$expected" ] || fail "expected \"$expected\", but found \"$found\""
+}
