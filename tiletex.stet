@@ -165,27 +165,20 @@ pub inline fn open(stored: [u8]) -> Texture fails Malformed {
   claim never panics
 
   head = Header.read(stored)
-  texture_of(head.width, head.height, head.level_count(), stored[header_bytes..])
+  map = first_level(head.width, head.height, stored[header_bytes..])
+  Texture { ..map, level_count: head.level_count() }
 }
 
-inline fn texture_of(
-  width: Side,
-  height: Side,
-  level_count: LevelCount,
-  all_tiles: [u8],
-) -> Texture {
-  proved require all_tiles.size >= 8 * tiles_along(width) * tiles_along(height)
-  proved require if level_count > 1 {
-    level_count == 1 + smaller_levels(width, height)
-      and all_tiles.size
-        == 8 * tiles_along(width) * tiles_along(height) + smaller_bytes(width, height)
-  }
+// The level that `all_tiles` starts with, as a map without levels. Its callers fill in the count,
+// since that would take a `proved require` here, which an importer's `must not panic` can't use.
+inline fn first_level(width: Side, height: Side, all_tiles: [u8]) -> Texture {
+  require all_tiles.size >= tiles_along(width) * tiles_along(height) * tile_bytes
 
   size = tiles_along(width) * tiles_along(height) * tile_bytes
   Texture {
     width,
     height,
-    level_count,
+    level_count: 1,
     tiles: all_tiles[..size],
     all_tiles,
     columns: Ruler(width),
@@ -229,7 +222,8 @@ pub inline fn Texture.level(self, number: Int) -> Texture {
 inline fn Texture.next_level(self) -> Texture {
   require @level_count > 1
 
-  texture_of(next_width(@width), next_height(@height), @level_count - 1, @all_tiles[@tiles.size..])
+  next = first_level(next_width(@width), next_height(@height), @all_tiles[@tiles.size..])
+  Texture { ..next, level_count: @level_count - 1 }
 }
 
 // Returns one pixel, counted from the top left. It reads one tile, and blends one colour.

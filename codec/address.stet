@@ -97,6 +97,8 @@ pub inline fn rows_around(v: F64, height: Side) -> Neighbours {
 pub type Ruler { length: F64, pub readonly inner: Int }
 
 pub fn Ruler.new(side: Side) -> Ruler {
+  claim result.inner <= (side - 1) * full_weight
+
   Ruler {
     length: F64(side * full_weight),
     inner: min((side - 1) * full_weight, quick_limit - half_pixel),

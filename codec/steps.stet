@@ -5,7 +5,8 @@ import ./image { Side }
 
 pub data Point { u: F64, v: F64 }
 
-pub fn Point.new(u: F64, v: F64) -> Point { Point { u, v } }
+// It's inline so that a caller's proof can tell that finite numbers make a finite point.
+pub inline fn Point.new(u: F64, v: F64) -> Point { Point { u, v } }
 
 pub inline fn Point.is_finite(self) -> Bool { @u.is_finite() and @v.is_finite() }
 
