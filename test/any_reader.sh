@@ -59,9 +59,10 @@ done
 
 echo "$reader" | is_released "a reader of any bytes"
 
-# Takes one of the reader's tests, and the call that needs it.
+# Takes one of the reader's tests, and the call that needs it. `stet prove` says what a release would
+# reject, without its long search for a proof that can't exist.
 needs_test() {
-  echo "$reader" | sed "s/$1/true/" | is_refused "a reader without \`$1\`" "$2"
+  echo "$reader" | sed "s/$1/true/" | is_refused_by prove "a reader without \`$1\`" "$2"
 }
 
 needs_test "0 <= k < map.level_count" map.level

@@ -24,13 +24,13 @@ is_released() {
   stet release -o out/main > log 2>&1 || fail "$1 isn't released: $(cat log)"
 }
 
-# The same, but the release has to be refused for just one reason: the `require` of the call that's
-# named second.
-is_refused() {
+# Takes a command of stet's, a title and the name of a call. The command has to refuse the program
+# on standard input, and only for that call's `require`.
+is_refused_by() {
   cat > src/main.stet
-  if stet release -o out/main > log 2>&1; then fail "$1 is released"; fi
-  grep -q "error: unproved: Can't prove .*, which \`$2\` requires" log &&
-    grep -q "rejects 1 unproved guard " log || fail "$1 is refused for another reason: $(cat log)"
+  if stet "$1" > log 2>&1; then fail "$2 passes stet $1"; fi
+  grep -q "unproved: Can't prove .*, which \`$3\` requires" log &&
+    grep -q "rejects 1 unproved guard " log || fail "$2 is refused for another reason: $(cat log)"
 }
 
 # Runs out/main, and takes the lines that it should print.

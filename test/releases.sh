@@ -89,7 +89,8 @@ fn main() {
   map = tiletex.open(stored)
   Console.print("{map.pixel(4, 0).red}")
 }'
-printf 'must not panic\n\n%s\n' "$mistake" | is_refused "a pixel that may be outside" map.pixel
+printf 'must not panic\n\n%s\n' "$mistake" |
+  is_refused_by release "a pixel that may be outside" map.pixel
 
 echo "$mistake" | is_released "that mistake without the line"
 if out/main < src/map.bin > printed 2> log; then fail "a pixel outside the map was read"; fi
