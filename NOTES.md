@@ -15,6 +15,7 @@ These hold for each level of a map, and for a sample with a footprint, whether i
 7. Each channel of a sample with a footprint lies between those of the two levels' colours that it mixes. At a footprint of 2^k it's exactly level k's colour, if there is that level.
 8. A sample that finds its own footprint has the colour that `trilinear` gives at its first point, for the footprint that was found.
 9. Swapping its two neighbours never changes that colour.
+10. A program that must not panic can open any bytes, read them in every way, and be released. It only has to rule out the caller's mistakes, which are always caught, and never turned into a colour.
 
 ## Other rules
 - There's no checksum, since opening must stay quick. So a flipped bit in a tile changes that tile's colours unnoticed. Nor is a damaged header noticed if it asks for as many tiles, as when a width of 5 becomes 7.

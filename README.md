@@ -52,6 +52,21 @@ Level 0 is the image, and it's what `pixel`, `nearest`, `bilinear` and `decode` 
 
 The format is described at the top of codec/header.stet and codec/tile.stet. It resembles BC1, but a GPU can't read it.
 
+## In a program that must not panic
+
+A program that begins with `must not panic` can be released if it calls `open` on any bytes, and reads the map by `pixel`, `nearest`, `bilinear`, `trilinear`, `trilinear_from`, `level` or `decode`. It only has to rule out the caller's mistakes above, as these tests do:
+
+| Before you pass | Test that |
+|-|-|
+| a pixel | `0 <= x < map.width and 0 <= y < map.height` |
+| a level | `0 <= k < map.level_count` |
+| `u` and `v`, or a `Point` | `u.is_finite() and v.is_finite()`, or `point.is_finite()` |
+| a footprint | `footprint >= 0.0` |
+
+Pixel (0, 0), `map.level(map.level_count - 1)` and a point or a footprint that's written from constants need no test.
+
+`encode` and `encode_by` can't be released under that line. A program that encodes can begin with `must only panic explicitly` instead, and keep `must not panic` at the top of the module that reads.
+
 ## The globe
 
     stet build examples/globe/main.stet -o tmp/globe && tmp/globe --seed 7
@@ -95,7 +110,7 @@ Reading, of a map or any of its levels:
 - `trilinear_from` gives `trilinear`'s colour at its first point, for the footprint that it found. Swapping the neighbours never changes that colour, and if both are the point again, it's level 0's (proved.stet).
 - That footprint is finite, and never less than the step down to a neighbour. The seam doesn't stretch a step along a row: from `u` = 0.999 to 0.001 counts as no more than 0.002 of the width (codec/steps.stet). That a step across counts at all, and the footprint's exact size, are only tested.
 - `open`, `level`, `pixel`, `nearest`, `bilinear`, `trilinear` and `trilinear_from` allocate nothing.
-- No data can make those calls, `encode` or `decode` panic, apart from the caller's mistakes above and running out of memory.
+- No data can make those calls, `encode` or `decode` panic, apart from the caller's mistakes above and running out of memory. An importer that says `must not panic` proves that again for reading (test/any_reader.sh).
 
 How `nearest` and `bilinear` find and mix their pixels (codec/address.stet and codec/sampler.stet):
 
@@ -134,6 +149,7 @@ Encoding:
 - That the footprint which `trilinear_from` finds is right to one part in a million, or a millionth of a pixel, on maps of any size, and that the seam stays sharp for slanted steps and on other turns (codec/steps.tests).
 - That the bits mean what the format says, against a decoder that reads one bit at a time.
 - That an encoded map looks like the image. Refitting removes over a tenth of the error in noisy tiles, and a tile of one colour comes back within 1 in each channel.
+- That a program which says `must not panic` is released. Its own release has to find the proof, so that's tried on a few programs, one of which makes every reading call on any bytes and numbers (test/any_reader.sh and test/releases.sh).
 - The example.
 
 ## What's checked as it runs

@@ -81,6 +81,28 @@ prints "the data is too short to hold a header" < /dev/null
 head -c 39 src/map.bin | prints "the data is too short for the map's width and height"
 { cat src/map.bin; printf x; } | prints "there's more data after the map's last tile"
 
+cat > src/reading.stet <<'END'
+must not panic
+
+import local/tiletex
+
+pub fn red(stored: [u8]) -> u8 { tiletex.open(stored).trilinear(0.5, 0.5, 3.0).red }
+END
+is_released "one that also encodes, as README.md says to" <<'END'
+must only panic explicitly
+
+import local/tiletex { Colour, Image }
+import ./reading
+
+fn main() {
+  image = Image.filled_by(4, 4, (_, _) => Colour(255, 0, 0))
+  Console.print("{reading.red(tiletex.encode(image, with_levels: true))}")
+  Console.print("{reading.red(tiletex.encode_by(4, 4, (_, _) => Colour(0, 255, 0)))}")
+}
+END
+prints 255 0
+rm src/reading.stet
+
 mistake='import io
 import local/tiletex
 
