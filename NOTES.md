@@ -1,7 +1,7 @@
 # Notes
 
 ## Open questions
-- Should a step across be measured the short way round the globe? The ticket says "the difference in u". But neighbours on either side of the seam, such as u = 0.999 and 0.001, would then be almost a whole map apart, and a blurred line would run from pole to pole. Rule 6 forbids that, so they count as 0.002 apart. This only changes steps whose u differs by more than a half, but it means that no step spans more than half a turn.
+None.
 
 ## Rules that must always hold
 These hold for each level of a map, and for a sample with a footprint, whether it's given or found.
@@ -11,7 +11,7 @@ These hold for each level of a map, and for a sample with a footprint, whether i
 3. Data whose length or header doesn't add up is refused, and no data can crash the reader.
 4. A map's stored size depends only on its width, its height and whether it has levels.
 5. Sampling allocates nothing.
-6. The globe has no visible seam, and one pole never bleeds into the other.
+6. The globe has no visible seam, and in a map or a level that's over 4 high, one pole never bleeds into the other. In one that's at most 4 high, the poles share tiles, and one may tint the other, as part of the compression's loss.
 7. Each channel of a sample with a footprint lies between those of the two levels' colours that it mixes. At a footprint of 2^k it's exactly level k's colour, if there is that level.
 8. A sample that finds its own footprint has the colour that `trilinear` gives at its first point, for the footprint that was found.
 9. Swapping its two neighbours never changes that colour.
@@ -33,6 +33,6 @@ These hold for each level of a map, and for a sample with a footprint, whether i
 - Opening a map, or taking one of its levels, reads no tiles and copies nothing. A level is a map of its own, whose levels are that one and those after it. Reads without a footprint work on a map's level 0.
 - A footprint up to 1 gives level 0's `bilinear` colour. A footprint f from 2^k up to 2^(k+1) mixes those of levels k and k+1, and the latter's weight is f / 2^k - 1, to the nearest 256th. Each channel of the mix is rounded to the nearest, and in both roundings halves go up. If k is the last level, any footprint from 2^k up gives its colour, including infinity.
 - A level that isn't there, or a footprint that's below 0 or NaN, is the caller's mistake. A footprint of -0.0 counts as 0.
-- A sample that finds its own footprint takes a point and two neighbours. The step to a neighbour is measured in level 0's pixels. Down, it's the difference in v, times the height, where a v below 0 counts as 0 and one above 1 as 1. Across, it's the difference in u the short way round, times the width, times sin(πv) at the first point. The footprint is the length of the longer step, right to one part in a million, or a millionth of a pixel if that's more.
+- A sample that finds its own footprint takes a point and two neighbours. The step to a neighbour is measured in level 0's pixels. Down, it's the difference in v, times the height, where a v below 0 counts as 0 and one above 1 as 1. Across, it's the difference in u the short way round, which is at most half a turn, times the width, times sin(πv) at the first point. The footprint is the length of the longer step, right to one part in a million, or a millionth of a pixel if that's more.
 - Those three points may be any finite numbers, and may be the same. One that's infinite or NaN is the caller's mistake, even on a map without levels.
-- On the levels, rule 6 is about the poles' own rows, and not their hemispheres. A level of odd height has a row across the equator, which both halves of the next one share. So a map 6 high, white above and black below, ends in the greys 213 and 43. In a level at most 4 high, both poles also share their tiles' endpoints, as in any map that short.
+- On the levels, rule 6 is about the poles' own rows, and not their hemispheres. A level of odd height has a row across the equator, which both halves of the next one share. So a map 6 high, white above and black below, ends in the greys 213 and 43.

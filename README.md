@@ -46,9 +46,9 @@ fn main() {
 
 `u` goes from 0 at the left edge to 1 at the right, and wraps, so filtering crosses the seam. `v` goes from 0 at the top to 1 at the bottom, and stops at those poles. A pixel outside the map, or a `u` or `v` that's infinite or NaN, is the caller's mistake, and panics.
 
-Level 0 is the image, and it's what `pixel`, `nearest`, `bilinear` and `decode` read. Each next level is half as wide and half as high, down to 1 by 2, so that each pole keeps a row of its own. In a level at most 4 high, the poles share tiles, and one can tint the other. A footprint is how many of level 0's pixels one screen pixel spans. Up to 1 it gives level 0, at 2^k it gives level k, and in between it mixes two levels. Anything beyond the last level's, including infinity, gives that level. A level that isn't there, or a footprint that's below 0 or NaN, panics too. NOTES.md has the exact rules.
+Level 0 is the image, and it's what `pixel`, `nearest`, `bilinear` and `decode` read. Each next level is half as wide and half as high, down to 1 by 2, so that each pole keeps a row of its own. In a map or a level at most 4 high, the poles share tiles, and one can tint the other. A footprint is how many of level 0's pixels one screen pixel spans. Up to 1 it gives level 0, at 2^k it gives level k, and in between it mixes two levels. Anything beyond the last level's, including infinity, gives that level. A level that isn't there, or a footprint that's below 0 or NaN, panics too. NOTES.md has the exact rules.
 
-`trilinear_from` takes the longer of the steps from the point to its two neighbours as the footprint. A step down is the difference in `v`, times the height. A step across is the difference in `u`, times the width, times sin(πv), since columns crowd together towards the poles. It's measured the short way round, so 0.999 and 0.001 are 0.002 apart, and the seam stays sharp. At the rim, where a neighbour misses the globe, pass the one on the other side, or the point again.
+`trilinear_from` takes the longer of the steps from the point to its two neighbours as the footprint. A step down is the difference in `v`, times the height. A step across is the difference in `u`, times the width, times sin(πv), since columns crowd together towards the poles. It's measured the short way round, so 0.999 and 0.001 are 0.002 apart, and the seam stays sharp. So a step spans at most half a turn, and a map that repeats across a distant plane needs a footprint from the caller, by `trilinear`. At the rim, where a neighbour misses the globe, pass the one on the other side, or the point again.
 
 The format is described at the top of codec/header.stet and codec/tile.stet. It resembles BC1, but a GPU can't read it.
 
@@ -142,7 +142,7 @@ Encoding:
 
 - That the strip encoder gives the very same tiles as the plain one. Its first guesses and its measure of error are proved, but not its refits, which rely on floats being exact, or its endpoints for a flat tile, or how it breaks a tie. A slip there could change the bytes, but couldn't break the rules above.
 - That each level's tiles are the very ones that encoding its image alone gives, against a model that holds whole images (tests/model.stet).
-- That shrinking never carries one pole's row to the other pole.
+- That shrinking never carries one pole's row to the other pole, and that in a map or a level over 4 high, one pole's colours never change the other's.
 - That encoding 8192 by 4096 or 8191 by 4095 with levels needs under 8 MB beyond its result (test/memory.sh).
 - That the bytes and a full decode are the same on 1, 2, 3, 4, 7 and 16 cores, and that `encode_by` asks for each pixel once, and for none outside the map (test/cores.sh).
 - That `u` still wraps beyond 10^15 turns.

@@ -1,5 +1,7 @@
 # Reviews
 
+The owner has since decided items 1 to 4 below, and NOTES.md has the rules.
+
 ## 2027-01-07, after `trilinear_from`
 
 No bug was found.

@@ -74,6 +74,31 @@ test "one pole's row never reaches the other pole, at any height" {
   }
 }
 
+test "in a level over 4 high, one pole's colours never change the other's" (
+  width: SmallSide,
+  seed: u32,
+) {
+  for height in 5..=47 {
+    (source, other) = (random_image(width, height, seed), random_image(width, height, ~seed))
+    stored = encode(source, with_levels: true)
+    map = open(stored)
+    for (changed_row, far_pole) in [(0, 1.0), (height - 1, 0.0)] {
+      changed = encode_by(width, height, (x, y) => {
+        if y == changed_row { other.pixel(x, y) } else { source.pixel(x, y) }
+      }, with_levels: true)
+
+      for number in 0..map.level_count {
+        (before, after) = (map.level(number), open(changed).level(number))
+        if before.height <= 4 { break }
+        for x in 0..before.width {
+          u = (F64(x) + 0.5) / F64(before.width)
+          expect after.bilinear(u, far_pole) == before.bilinear(u, far_pole)
+        }
+      }
+    }
+  }
+}
+
 test "a row that straddles the equator is shared by both halves" {
   column = [u8(255), 255, 255, 0, 0, 0]
   expect greys(1, 6, column, with_levels: true)
