@@ -2,7 +2,9 @@
 
 A fixed-rate texture codec whose maps are sampled while they're still compressed. It suits a renderer that touches scattered points of a large map and has little memory, such as one that draws a spinning globe.
 
-Each tile of 4 by 4 pixels takes 8 bytes: two RGB565 endpoint colours, and a 2-bit index for each pixel, which picks one of four blends of them. That's a sixth of the size of 8-bit RGB. It's lossy, and has no alpha or checksum. A map can also carry smaller levels of itself (mipmaps), so that it doesn't flicker when it's drawn small.
+Each tile of 4 by 4 pixels takes 8 bytes: two RGB565 endpoint colours, and a 2-bit index for each pixel, which picks one of four blends of them. That's a sixth of the size of 8-bit RGB. It's lossy, and has no alpha. A map can also carry smaller levels of itself (mipmaps), so that it doesn't flicker when it's drawn small.
+
+There's no checksum, since opening must stay quick. A flipped bit in a tile changes that tile's colours unnoticed. Nor is a damaged header noticed if it asks for as many tiles, as when a width of 5 becomes 7.
 
 ## Using it
 
@@ -46,9 +48,9 @@ fn main() {
 
 `u` goes from 0 at the left edge to 1 at the right, and wraps, so filtering crosses the seam. `v` goes from 0 at the top to 1 at the bottom, and stops at those poles. A pixel outside the map, or a `u` or `v` that's infinite or NaN, is the caller's mistake, and panics.
 
-Level 0 is the image, and it's what `pixel`, `nearest`, `bilinear` and `decode` read. Each next level is half as wide and half as high, down to 1 by 2, so that each pole keeps a row of its own. In a map or a level at most 4 high, the poles share tiles, and one can tint the other. A footprint is how many of level 0's pixels one screen pixel spans. Up to 1 it gives level 0, at 2^k it gives level k, and in between it mixes two levels. Anything beyond the last level's, including infinity, gives that level. A level that isn't there, or a footprint that's below 0 or NaN, panics too. NOTES.md has the exact rules.
+Level 0 is the image, and it's what `pixel`, `nearest`, `bilinear` and `decode` read. Each next level spans the same map with half the width and half the height, rounded down. The width stops at 1. The height stops at 2, so that each pole keeps a row of its own, though a height of 1 stays 1. The levels end when neither side can shrink. In a map or a level at most 4 high, the poles share tiles, and one can tint the other. A footprint is how many of level 0's pixels one screen pixel spans. Up to 1 it gives level 0, at 2^k it gives level k, and in between it mixes two levels. Anything beyond the last level's, including infinity, gives that level. A level that isn't there, or a footprint that's below 0 or NaN, panics too, though -0.0 counts as 0. NOTES.md says how each mix is rounded.
 
-`trilinear_from` takes the longer of the steps from the point to its two neighbours as the footprint. A step down is the difference in `v`, times the height. A step across is the difference in `u`, times the width, times sin(πv), since columns crowd together towards the poles. It's measured the short way round, so 0.999 and 0.001 are 0.002 apart, and the seam stays sharp. So a step spans at most half a turn, and a map that repeats across a distant plane needs a footprint from the caller, by `trilinear`. At the rim, where a neighbour misses the globe, pass the one on the other side, or the point again.
+`trilinear_from` takes the longer of the steps from the point to its two neighbours as the footprint. The three points may be any finite numbers. A step down is the difference in `v`, which stops at the poles, times the height. A step across is the difference in `u`, times the width, times sin(πv) at the first point, since columns crowd together towards the poles. It's measured the short way round, so 0.999 and 0.001 are 0.002 apart, and the seam stays sharp. So a step spans at most half a turn, and a map that repeats across a distant plane needs a footprint from the caller, by `trilinear`. At the rim, where a neighbour misses the globe, pass the one on the other side, or the point again.
 
 The format is described at the top of codec/header.stet and codec/tile.stet. It resembles BC1, but a GPU can't read it.
 
@@ -130,7 +132,7 @@ Encoding:
 
 - Which column a `u` picks is proved up to 10^15 turns either way. Beyond that, it's only proved to be in the map.
 - The proofs from a point to its colour leave out near ties, which the floats may send either way. For `nearest`, that's within a fiftieth of a pixel of a pixel's edge. For `bilinear`, it's within a fiftieth of a step of halfway between two steps, which are 256ths of a pixel. The list on finding and mixing pixels still covers those points.
-- The poles are only proved to read their own rows. In a level at most 4 high, those rows share tiles, so one pole's colours can tint the other's (REVIEWS.md has an example).
+- The poles are only proved to read their own rows. In a level at most 4 high, those rows share tiles, so one pole's colours can tint the other's.
 - `trilinear` first rounds its footprint down to a 512th of a pixel. That step is proved for powers of two, and otherwise tested, on both sides of every change of weight.
 - The limits on a found footprint allow for rounding, of up to one part in 100,000 and a thousandth of a pixel. The one on the seam is for `u` from 0 up to 1.
 - That reading allocates nothing is checked in this package's own native code, and not for JavaScript. To have it checked in your program, put `claim never allocates` on the function that samples.
@@ -154,4 +156,4 @@ Encoding:
 
 ## What's checked as it runs
 
-A pixel outside the map, a `u` or `v` that isn't finite, a level that isn't there, a footprint that's below 0 or NaN, a size that's out of range and an `Image` with the wrong number of pixels each panic, unless the compiler can rule them out in the caller.
+A pixel outside the map, a `u` or `v` that isn't finite, a level that isn't there, a footprint that's below 0 or NaN, a width or a height that isn't from 1 to 2^32 - 1, and an `Image` with the wrong number of pixels each panic, unless the compiler can rule them out in the caller.

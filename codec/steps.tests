@@ -3,8 +3,8 @@ import random
 
 const widest = 0xffff_ffff
 
-// Measures in whole numbers for as long as it can, from the rule in NOTES.md alone. Each u and v is
-// a count of 2^-52ths.
+// Measures in whole numbers for as long as it can, from the rule in README.md alone. Each u and v
+// is a count of 2^-52ths.
 fn plain_step(from: (Int, Int), to: (Int, Int), width: Side, height: Side) -> F64 {
   one = 1 << 52
   east = (to.0 - from.0).floor_mod(one)

@@ -1,4 +1,4 @@
-// A plain model of levels, from the rules in NOTES.md alone, for tests and scripts.
+// A plain model of levels, from the rules in README.md and NOTES.md alone, for tests and scripts.
 
 import tiletex { Colour, Image, encode }
 

@@ -12,7 +12,7 @@ fn black_white_black() -> List<u8> {
   header(2, 4, 4) + List.filled_by(24, at => if at / 8 == 1 { u8(255) } else { 0 })
 }
 
-// Mixes the levels' colours in floats, from the rule in NOTES.md alone.
+// Mixes the levels' colours in floats, from the rules in README.md and NOTES.md alone.
 fn plain_mix(colours: [Colour], footprint: F64) -> Colour {
   var level = 0, rest = max(footprint, 1.0)
   while rest >= 2.0 and level < colours.size - 1 { (level, rest) = (level + 1, rest / 2.0) }
