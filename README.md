@@ -143,7 +143,7 @@ Encoding:
 ## What's only tested
 
 - That the strip encoder gives the very same tiles as the plain one. Its first guesses and its measure of error are proved, but not its refits, which rely on floats being exact, or its endpoints for a flat tile, or how it breaks a tie. A slip there could change the bytes, but couldn't break the rules above.
-- That each level's tiles are the very ones that encoding its image alone gives, against a model that holds whole images (tests/model.stet).
+- That each level's tiles are the very ones that encoding its image alone gives, against a model that holds whole images (test/support/model.stet).
 - That shrinking never carries one pole's row to the other pole, and that in a map or a level over 4 high, one pole's colours never change the other's.
 - That encoding 8192 by 4096 or 8191 by 4095 with levels needs under 8 MB beyond its result (test/memory.sh).
 - That the bytes and a full decode are the same on 1, 2, 3, 4, 7 and 16 cores, and that `encode_by` asks for each pixel once, and for none outside the map (test/cores.sh).

@@ -3,7 +3,7 @@ import sim
 import tasks
 import ./codec/block { Block }
 import ./codec/refit { fit_tile }
-import ./tests/helpers { random_image }
+import ./test/support/helpers { random_image }
 
 const red = Colour(255, 0, 0)
 const green = Colour(0, 255, 0)

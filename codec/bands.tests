@@ -1,5 +1,5 @@
-import ../tests/helpers { random_image }
-import ../tests/model { plain_levels }
+import ../test/support/helpers { random_image }
+import ../test/support/model { plain_levels }
 
 fn expect_plain_tiles(width: Side, height: Side, step: Size) {
   source = random_image(width, height, u32(100 * width + height))

@@ -1,4 +1,4 @@
-import ./helpers { block_of, plain_distance }
+import ../test/support/blocks { block_of, plain_distance }
 
 test "each pixel inside the image gets its nearest colour, and only those count" (
   columns: Extent,

@@ -1,6 +1,6 @@
 import random
 import ./block { Extent }
-import ./helpers { block_of, plain_distance }
+import ../test/support/blocks { block_of, plain_distance }
 import ./image { Colour }
 
 fn plain_error(pixels: Block, stored: Tile) -> Int {

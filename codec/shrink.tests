@@ -1,5 +1,5 @@
-import ../tests/helpers { grey, random_image }
-import ../tests/model { plain_shrink }
+import ../test/support/helpers { grey, random_image }
+import ../test/support/model { plain_shrink }
 import ./image { Image }
 
 fn shrink(source: Image) -> Image {

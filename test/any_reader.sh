@@ -5,7 +5,7 @@
 # An importer proves the package's guards again, and doesn't use its `claim never panics`. So only
 # an importer's release shows this.
 set -eu
-. test/importer.sh
+. test/support/importer.sh
 
 # The bytes and the numbers come from outside, so the release is a proof for all of them. The guards
 # of an `inline fn` are proved in each caller, so `read` is given a map and `main` opens its own.

@@ -1,7 +1,7 @@
 // Encodes maps of millions of pixels with levels, and compares them with the plain model.
 
 import tiletex { Colour, Image }
-import ../tests/model { plain_levels }
+import ./support/model { plain_levels }
 
 fn noise(x: Int, y: Int) -> Colour {
   bits = (u64(x) *% 2_654_435_761 +% u64(y) *% 40_503 +% 1).rotate_right(7) *% 0x9e37_79b9_7f4a_7c15

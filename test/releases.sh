@@ -2,7 +2,7 @@
 # Renderers that say `must not panic`, each in a project of its own, are released and read the right
 # colours. One that makes a mistake is still caught.
 set -eu
-. test/importer.sh
+. test/support/importer.sh
 
 is_released "one pixel" <<'END'
 must not panic

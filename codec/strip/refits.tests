@@ -1,7 +1,7 @@
 import random
 import ../flat { flat_endpoints }
 import ../guess { first_guess }
-import ../helpers { any_pixels, block_of }
+import ../../test/support/blocks { any_pixels, block_of }
 import ../refit
 import ../tile { Endpoints }
 

@@ -1,8 +1,8 @@
 import sim
 import tasks
 import tiletex { open }
-import ./helpers { random_levels }
-import ./model { header, joined }
+import ../support/helpers { random_levels }
+import ../support/model { header, joined }
 
 type SmallSide = Int where 1 <= it <= 40
 

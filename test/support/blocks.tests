@@ -1,6 +1,8 @@
+// Pixels and endpoints for the tests in codec/, which work on one tile at a time.
+
 import random
-import ./block { Block, Extent }
-import ./image { Colour }
+import ../../codec/block { Block, Extent }
+import ../../codec/image { Colour }
 
 pub fn block_of(columns: Extent, rows: Extent, colours: [Colour; 16]) -> Block {
   Block(columns, rows, (across, down) => colours[4 * down + across])

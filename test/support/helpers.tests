@@ -1,3 +1,5 @@
+// Colours, images and stored maps for tests.
+
 import random
 import tiletex { Colour, Image, Side }
 import ./model { header, plain_sizes }

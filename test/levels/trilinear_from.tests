@@ -2,8 +2,8 @@ import random
 import sim
 import tasks
 import tiletex { Colour, Point, Texture, encode_by, open }
-import ./helpers { grey, random_levels }
-import ./model { joined, plain_sizes }
+import ../support/helpers { grey, random_levels }
+import ../support/model { joined, plain_sizes }
 
 type SmallSide = Int where 1 <= it <= 40
 

@@ -1,6 +1,6 @@
 import tiletex { Image, Side, encode, encode_by, open }
-import ./helpers { grey, random_image }
-import ./model { joined, plain_levels }
+import ../support/helpers { grey, random_image }
+import ../support/model { joined, plain_levels }
 
 type SmallSide = Int where 1 <= it <= 13
 

@@ -2,8 +2,8 @@ import random
 import sim
 import tasks
 import tiletex { Colour, open }
-import ./helpers { grey, random_levels }
-import ./model { header, joined }
+import ../support/helpers { grey, random_levels }
+import ../support/model { header, joined }
 
 type SmallSide = Int where 1 <= it <= 40
 
