@@ -3,33 +3,12 @@ import sim
 import tasks
 import ./codec/block { Block }
 import ./codec/refit { fit_tile }
-import ./test/support/helpers { random_image }
-
-const red = Colour(255, 0, 0)
-const green = Colour(0, 255, 0)
-const blue = Colour(0, 0, 255)
-const white = Colour(255, 255, 255)
-
-type SmallSide = Int where 1 <= it <= 13
-
-fn stored_map(width: Int, height: Int, words: [u64]) -> List<u8> {
-  var stored = copy "tiletex".bytes
-  stored.push(1)
-  stored.put_le32(u32(width))
-  stored.put_le32(u32(height))
-  for word in words { stored.put_le64(word) }
-  stored
+import ./test/support/helpers {
+  SideUpTo13, blue, green, random_image, random_map, red, stored_map, white,
 }
 
 // A map of 5 by 5 pixels, whose four tiles are red, green, blue and white.
 fn four_tiles() -> List<u8> { stored_map(5, 5, [0xf800, 0x07e0, 0x001f, 0xffff]) }
-
-// Its tiles are random bits, including ones that no encoder would write.
-fn random_map(width: Side, height: Side, seed: u32) -> List<u8> {
-  var rng = random.new(seed), stored = stored_map(width, height, [])
-  for _ in 0..8 * width.ceil_div(4) * height.ceil_div(4) { stored.push(u8(rng.below(256))) }
-  stored
-}
 
 // Reads a pixel a bit at a time, from the format's description alone.
 fn plain_pixel(stored: [u8], width: Int, x: Int, y: Int) -> Colour {
@@ -63,7 +42,7 @@ test "tiles are stored row by row, with partial ones at the edges" {
   expect texture.pixel(3, 4) == blue and texture.pixel(4, 4) == white
 }
 
-test "a pixel is what the format says" (width: SmallSide, height: SmallSide, seed: u32) {
+test "a pixel is what the format says" (width: SideUpTo13, height: SideUpTo13, seed: u32) {
   stored = random_map(width, height, seed)
   texture = open(stored)
   for y in 0..height {
@@ -129,8 +108,8 @@ test "a decoded image goes row by row" {
 }
 
 test "a sample at a pixel's centre is that pixel" (
-  width: SmallSide,
-  height: SmallSide,
+  width: SideUpTo13,
+  height: SideUpTo13,
   turns: i8,
   seed: u32,
 ) {
@@ -165,8 +144,8 @@ fn plain_bilinear(decoded: Image, x: F64, y: F64) -> Colour {
 
 // The points are whole 256ths of a pixel, where the floats are exact, on the map and all around it.
 test "bilinear agrees with filtering a full decode" (
-  width: SmallSide,
-  height: SmallSide,
+  width: SideUpTo13,
+  height: SideUpTo13,
   seed: u32,
 ) {
   stored = random_map(width, height, seed)
@@ -182,8 +161,8 @@ test "bilinear agrees with filtering a full decode" (
 }
 
 test "nearest and bilinear are the same as their plain versions, at any point" (
-  width: SmallSide,
-  height: SmallSide,
+  width: SideUpTo13,
+  height: SideUpTo13,
   u: F64,
   v: F64,
   seed: u32,
@@ -253,8 +232,8 @@ test "an encoded map, worked by hand" {
 }
 
 test "an image of two colours that endpoints can hold comes back exactly" (
-  width: SmallSide,
-  height: SmallSide,
+  width: SideUpTo13,
+  height: SideUpTo13,
   endpoints: tile.Endpoints,
   seed: u32,
 ) {
@@ -264,8 +243,8 @@ test "an image of two colours that endpoints can hold comes back exactly" (
 }
 
 test "a tile is encoded from its own pixels alone" (
-  width: SmallSide,
-  height: SmallSide,
+  width: SideUpTo13,
+  height: SideUpTo13,
   seed: u32,
 ) {
   source = random_image(width, height, seed)

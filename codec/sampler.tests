@@ -1,14 +1,10 @@
-import ./tile { Endpoints, Tile, pack_endpoint }
+import ../test/support/blocks { endpoint_pairs }
 
-test "every pair of levels blends as the plain code does, at every index" {
+test "four pixels that are alike mix to their own blend, for every pair of endpoints and index" {
   index = each(0..4)
-  for a in 0..64 {
-    for b in 0..64 {
-      start = pack_endpoint(a / 2, a, b % 32)
-      end = pack_endpoint(b / 2, b, a % 32)
-      tile = Tile { endpoints: Endpoints { start, end }, indices: u32(index * 0x5555_5555) }
-      expect mix_tiles([tile.word(); 4], a % 16, 4 * a, 4 * b + 3) == tile.endpoints.colour(index)
-    }
+  for (a, b, endpoints) in endpoint_pairs() {
+    word = Tile { endpoints, indices: u32(index * 0x5555_5555) }.word()
+    expect mix_tiles([word; 4], a % 16, 4 * a, 4 * b + 3) == endpoints.colour(index)
   }
 }
 

@@ -1,4 +1,4 @@
-import ../test/support/helpers { grey, random_image }
+import ../test/support/helpers { grey, grey_image, random_image }
 import ../test/support/model { plain_shrink }
 import ./image { Image }
 
@@ -8,18 +8,14 @@ fn shrink(source: Image) -> Image {
   })
 }
 
-fn greys(width: Side, height: Side, values: [u8]) -> Image {
-  Image { width, height, pixels: values.map(grey) }
-}
-
 test "at an odd size, a pixel counts by how much of it is covered" {
-  expect shrink(greys(5, 1, [0, 50, 100, 150, 250])) == greys(2, 1, [40, 180])
-  expect shrink(greys(1, 3, [255, 90, 0])) == greys(1, 2, [200, 30])
+  expect shrink(grey_image(5, 1, [0, 50, 100, 150, 250])) == grey_image(2, 1, [40, 180])
+  expect shrink(grey_image(1, 3, [255, 90, 0])) == grey_image(1, 2, [200, 30])
 }
 
 test "a half goes to the even number" {
-  expect shrink(greys(4, 1, [0, 41, 0, 255])) == greys(2, 1, [20, 128])
-  expect shrink(greys(2, 4, [0, 1, 1, 0, 1, 2, 2, 1])) == greys(1, 2, [0, 2])
+  expect shrink(grey_image(4, 1, [0, 41, 0, 255])) == grey_image(2, 1, [20, 128])
+  expect shrink(grey_image(2, 4, [0, 1, 1, 0, 1, 2, 2, 1])) == grey_image(1, 2, [0, 2])
 }
 
 test "a pixel is the mean of what's under it, at every small size" {

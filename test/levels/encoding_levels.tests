@@ -1,13 +1,11 @@
-import tiletex { Image, Side, encode, encode_by, open }
-import ../support/helpers { grey, random_image }
+import tiletex { Side, encode, encode_by, open }
+import ../support/helpers { SideUpTo13, grey, grey_image, random_image }
 import ../support/model { joined, plain_levels }
-
-type SmallSide = Int where 1 <= it <= 13
 
 const footprints = [0.0, 1.0, 1.5, 2.0, 3.0, 4.0, 7.0, 8.0, 13.0, 16.0, 99.0, F64.infinity()]
 
-fn greys(width: Side, height: Side, values: [u8], with_levels: Bool = false) -> List<u8> {
-  encode(Image { width, height, pixels: values.map(grey) }, with_levels)
+fn encoded_greys(width: Side, height: Side, values: [u8], with_levels: Bool = false) -> List<u8> {
+  encode(grey_image(width, height, values), with_levels)
 }
 
 test "the sizes of small maps with levels" {
@@ -18,22 +16,25 @@ test "the sizes of small maps with levels" {
 
 test "the levels of odd sides, worked by hand" {
   row = [u8(0), 50, 100, 150, 250]
-  expect greys(5, 1, row, with_levels: true)
-    == joined([greys(5, 1, row), greys(2, 1, [40, 180]), greys(1, 1, [110])])
+  expect encoded_greys(5, 1, row, with_levels: true) == joined([
+    encoded_greys(5, 1, row),
+    encoded_greys(2, 1, [40, 180]),
+    encoded_greys(1, 1, [110]),
+  ])
   column = [u8(255), 90, 0]
-  expect greys(1, 3, column, with_levels: true)
-    == joined([greys(1, 3, column), greys(1, 2, [200, 30])])
+  expect encoded_greys(1, 3, column, with_levels: true)
+    == joined([encoded_greys(1, 3, column), encoded_greys(1, 2, [200, 30])])
 }
 
 test "levels with ties, worked by hand" {
   row = [u8(0), 41, 0, 255]
-  expect greys(4, 1, row, with_levels: true)
-    == joined([greys(4, 1, row), greys(2, 1, [20, 128]), greys(1, 1, [74])])
+  expect encoded_greys(4, 1, row, with_levels: true)
+    == joined([encoded_greys(4, 1, row), encoded_greys(2, 1, [20, 128]), encoded_greys(1, 1, [74])])
 }
 
 test "both ways of encoding give each level the tiles of its image alone" (
-  width: SmallSide,
-  height: SmallSide,
+  width: SideUpTo13,
+  height: SideUpTo13,
   seed: u32,
 ) {
   source = random_image(width, height, seed)
@@ -75,7 +76,7 @@ test "one pole's row never reaches the other pole, at any height" {
 }
 
 test "in a level over 4 high, one pole's colours never change the other's" (
-  width: SmallSide,
+  width: SideUpTo13,
   seed: u32,
 ) {
   for height in 5..=47 {
@@ -101,6 +102,9 @@ test "in a level over 4 high, one pole's colours never change the other's" (
 
 test "a row that straddles the equator is shared by both halves" {
   column = [u8(255), 255, 255, 0, 0, 0]
-  expect greys(1, 6, column, with_levels: true)
-    == joined([greys(1, 6, column), greys(1, 3, [255, 128, 0]), greys(1, 2, [213, 43])])
+  expect encoded_greys(1, 6, column, with_levels: true) == joined([
+    encoded_greys(1, 6, column),
+    encoded_greys(1, 3, [255, 128, 0]),
+    encoded_greys(1, 2, [213, 43]),
+  ])
 }

@@ -1,14 +1,12 @@
 import sim
 import tasks
 import tiletex { open }
-import ../support/helpers { random_levels }
+import ../support/helpers { SideUpTo40, random_levels, random_map }
 import ../support/model { header, joined }
 
-type SmallSide = Int where 1 <= it <= 40
-
 test "each level is a map of its own, whose levels are that one and those after it" (
-  width: SmallSide,
-  height: SmallSide,
+  width: SideUpTo40,
+  height: SideUpTo40,
   seed: u32,
 ) {
   alone = random_levels(width, height, seed)
@@ -28,7 +26,7 @@ test "each level is a map of its own, whose levels are that one and those after 
 }
 
 test "a map without levels has one" {
-  stored = random_levels(5, 7, 1)[0]
+  stored = random_map(5, 7, 1)
   map = open(stored)
   expect stored.size == 48 and map.level_count == 1
   expect map.level(0).decode() == map.decode()

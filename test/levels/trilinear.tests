@@ -2,10 +2,8 @@ import random
 import sim
 import tasks
 import tiletex { Colour, open }
-import ../support/helpers { grey, random_levels }
+import ../support/helpers { SideUpTo40, grey, random_levels, random_map }
 import ../support/model { header, joined }
-
-type SmallSide = Int where 1 <= it <= 40
 
 // A map of 4 by 4 pixels, whose levels are black, white and black.
 fn black_white_black() -> List<u8> {
@@ -42,8 +40,8 @@ test "a footprint mixes two levels, worked by hand" {
 }
 
 test "trilinear mixes the samples of its levels, each opened alone" (
-  width: SmallSide,
-  height: SmallSide,
+  width: SideUpTo40,
+  height: SideUpTo40,
   seed: u32,
 ) {
   alone = random_levels(width, height, seed)
@@ -61,7 +59,7 @@ test "trilinear mixes the samples of its levels, each opened alone" (
 
 test "without levels, every footprint gives the bilinear sample" (footprint: F64, seed: u32) {
   if footprint.is_nan() { return }
-  stored = random_levels(5, 7, seed)[0]
+  stored = random_map(5, 7, seed)
   map = open(stored)
   expect map.trilinear(0.35, 0.6, footprint.abs()) == map.bilinear(0.35, 0.6)
 }

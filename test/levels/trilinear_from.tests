@@ -2,16 +2,8 @@ import random
 import sim
 import tasks
 import tiletex { Colour, Point, Texture, encode_by, open }
-import ../support/helpers { grey, random_levels }
+import ../support/helpers { SideUpTo40, black, blue, green, grey, random_levels, red, white }
 import ../support/model { joined, plain_sizes }
-
-type SmallSide = Int where 1 <= it <= 40
-
-const black = Colour(0, 0, 0)
-const white = Colour(255, 255, 255)
-const red = Colour(255, 0, 0)
-const green = Colour(0, 255, 0)
-const blue = Colour(0, 0, 255)
 
 // A map of 64 by 32, each of whose levels is one colour.
 fn coloured_levels() -> List<u8> {
@@ -105,8 +97,8 @@ test "each pole keeps its half's colour, however far off the neighbours are" {
 }
 
 test "the colour is trilinear's, at the first point" (
-  width: SmallSide,
-  height: SmallSide,
+  width: SideUpTo40,
+  height: SideUpTo40,
   seed: u32,
 ) {
   stored = joined(random_levels(width, height, seed))

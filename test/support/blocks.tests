@@ -3,6 +3,7 @@
 import random
 import ../../codec/block { Block, Extent }
 import ../../codec/image { Colour }
+import ../../codec/tile { Endpoints, pack_endpoint }
 
 pub fn block_of(columns: Extent, rows: Extent, colours: [Colour; 16]) -> Block {
   Block(columns, rows, (across, down) => colours[4 * down + across])
@@ -37,4 +38,14 @@ pub fn any_pixels(edit rng: random.Rng) -> [Colour; 16] {
   }
 
   pixels
+}
+
+// Endpoints that have each pair of levels in each channel, with the start's and the end's green.
+// The channels don't carry into each other, so these stand for every pair of endpoints.
+pub fn endpoint_pairs() -> List<(Int, Int, Endpoints)> {
+  List.filled_by(64 * 64, at => {
+    (a, b) = (at / 64, at % 64)
+    (start, end) = (pack_endpoint(a / 2, a, b % 32), pack_endpoint(b / 2, b, a % 32))
+    (a, b, Endpoints { start, end })
+  })
 }
