@@ -6,6 +6,7 @@ import ./codec/refit { fit_tile }
 import ./test/support/helpers {
   SideUpTo13, blue, green, random_image, random_map, red, stored_map, white,
 }
+import ./test/support/model
 
 // A map of 5 by 5 pixels, whose four tiles are red, green, blue and white.
 fn four_tiles() -> List<u8> { stored_map(5, 5, [0xf800, 0x07e0, 0x001f, 0xffff]) }
@@ -81,6 +82,30 @@ test "a size that doesn't match the tiles is refused" {
   // These would overflow a count of bytes in 32 bits, and in 64.
   expect open(stored_map(1 << 18, 1 << 18, [])) fails :missing_tiles
   expect open(stored_map(0xffff_ffff, 0xffff_ffff, [])) fails :missing_tiles
+}
+
+test "where more than one thing is wrong, a refusal names the first" {
+  zeros = List.filled(16, u8(0))
+  (stored, words) = each(
+    (copy zeros[..15], "the data is too short to hold a header"),
+    (zeros, "the data isn't a tiletex map"),
+    (model.header(7, 0, 0), "the map has version 7, not 1 or 2"),
+    (stored_map(0, 4, [0]), "the map's width or height is 0"),
+  )
+  expect open(stored) fails refusal and "{refusal}" == words
+}
+
+test "a damaged width is only noticed if it asks for another number of tiles" {
+  var stored = four_tiles()
+  stored[8] = 7
+  texture = open(stored)
+  expect (texture.width, texture.height) == (7, 5)
+  expect texture.pixel(6, 0) == green and texture.pixel(6, 4) == white
+
+  stored[8] = 9
+  expect open(stored) fails :missing_tiles
+  stored[8] = 4
+  expect open(stored) fails :trailing_bytes
 }
 
 test "a pixel read alone equals that pixel in a full decode, at every shape of edge" {
@@ -279,4 +304,22 @@ fn plain_encode(source: Image) -> List<u8> {
 test "strips are stored where their tiles belong, beside the tiles that are left over" {
   source = random_image(each(63, 64, 65, 68, 127, 128, 133), each(3, 4, 5, 8, 11), 1)
   expect encode(source) == plain_encode(source)
+}
+
+test "encoding a map whose size is out of range panics" {
+  (width, height) = each((0, 4), (4, 1 << 32))
+  sim.allow_panics(1)
+  expect tasks.isolated(() => encode_by(width, height, (_, _) => red)) fails tasks.StopReport { .. }
+}
+
+fn encode_2_by_2(pixel_count: Size) -> List<u8> {
+  encode(Image { width: 2, height: 2, pixels: List.filled(pixel_count, red) })
+}
+
+test "an image with too few pixels or too many panics" {
+  expect encode_2_by_2(4).size == 24
+
+  pixel_count = each(3, 5)
+  sim.allow_panics(1)
+  expect tasks.isolated(() => encode_2_by_2(pixel_count)) fails tasks.StopReport { .. }
 }

@@ -1,5 +1,5 @@
-import tiletex { Side, encode, encode_by, open }
-import ../support/helpers { SideUpTo13, grey, grey_image, random_image }
+import tiletex { Colour, Image, Point, Side, encode, encode_by, open }
+import ../support/helpers { SideUpTo13, black, green, grey, grey_image, random_image, red }
 import ../support/model { joined, plain_levels }
 
 const footprints = [0.0, 1.0, 1.5, 2.0, 3.0, 4.0, 7.0, 8.0, 13.0, 16.0, 99.0, F64.infinity()]
@@ -12,6 +12,26 @@ test "the sizes of small maps with levels" {
   (width, height, count, size) = each((5, 7, 3, 64), (8, 1, 4, 56), (1, 2, 1, 24))
   stored = encode(random_image(width, height, 1), with_levels: true)
   expect (stored[7], open(stored).level_count, stored.size) == (2, count, size)
+}
+
+test "the smallest map with levels has just one" {
+  stored = encode_by(1, 1, (_, _) => red, with_levels: true)
+  map = open(stored)
+  expect (stored.size, stored[7], map.level_count) == (24, 2, 1)
+  expect map.trilinear(0.3, 0.9, each(2.0, F64.infinity())) == red
+}
+
+test "a gradient's sizes and colours, without levels and with them" {
+  source = Image.filled_by(256, 128, (x, y) => Colour(u8(x), u8(2 * y), 90))
+  (alone, with_levels) = (encode(source), encode(source, with_levels: true))
+  expect (alone.size, with_levels.size) == (16_400, 21_880)
+  expect open(alone).pixel(200, 50) == Colour(201, 98, 90)
+  expect open(alone).bilinear(1.25, 0.5) == Colour(64, 128, 90)
+
+  map = open(with_levels)
+  expect map.trilinear(1.25, 0.5, 6.0) == Colour(66, 126, 90)
+  expect map.trilinear_from(Point(0.25, 0.5), Point(0.27, 0.5), Point(0.25, 0.51))
+    == Colour(66, 126, 90)
 }
 
 test "the levels of odd sides, worked by hand" {
@@ -98,6 +118,18 @@ test "in a level over 4 high, one pole's colours never change the other's" (
       }
     }
   }
+}
+
+test "in a level at most 4 high, one pole can tint the other" {
+  stored = encode_by(64, 32, (x, y) => {
+    if y >= 16 { black } else if x < 32 { red } else { green }
+  }, with_levels: true)
+
+  map = open(stored)
+  olive = Colour(74, 97, 0)
+  expect [4.0, 8.0, 16.0, 32.0, F64.infinity()].map(
+    footprint => map.trilinear(0.25, 1.0, footprint)
+  ) == [black, black, olive, olive, black]
 }
 
 test "a row that straddles the equator is shared by both halves" {

@@ -1,7 +1,7 @@
 import sim
 import tasks
 import tiletex { open }
-import ../support/helpers { SideUpTo40, random_levels, random_map }
+import ../support/helpers { SideUpTo40, grey, random_levels, random_map, white }
 import ../support/model { header, joined }
 
 test "each level is a map of its own, whose levels are that one and those after it" (
@@ -30,6 +30,16 @@ test "a map without levels has one" {
   map = open(stored)
   expect stored.size == 48 and map.level_count == 1
   expect map.level(0).decode() == map.decode()
+}
+
+test "a map opens where it lies inside a larger buffer" {
+  tiles = List.filled_by(24, at => if at / 8 == 1 { u8(0) } else { 255 })
+  buffer = concat(["abc", header(2, 4, 4), tiles, "defgh"])
+  map = open(buffer[3..43])
+  expect map.level_count == 3
+  expect [-0.0, 1.25, 2.0].map(footprint => map.trilinear(0.5, 0.5, footprint))
+    == [u8(255), 191, 0].map(grey)
+  expect map.decode().pixels == List.filled(16, white)
 }
 
 test "a map with levels that's cut short anywhere, or runs on, is refused" {
