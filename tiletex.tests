@@ -33,7 +33,7 @@ fn bits_at(stored: [u8], first: Int, count: Int) -> Int {
   number
 }
 
-fn repeat_bits(level: Int, depth: Int) -> F64 { F64(((level << depth) | level) >> (2 * depth - 8)) }
+fn repeat_bits(shade: Int, depth: Int) -> F64 { F64(((shade << depth) | shade) >> (2 * depth - 8)) }
 
 test "tiles are stored row by row, with partial ones at the edges" {
   stored = four_tiles()

@@ -1,11 +1,11 @@
-// Endpoints for a tile that's all of one colour, or nearly. An endpoint's own levels are up to 9
-// apart, which shows as bands in a sea, but a blend of two different levels can land between them.
+// Endpoints for a tile that's all of one colour, or nearly. An endpoint's own shades are up to 9
+// apart, which shows as stripes in a sea, but a blend of two shades can land between them.
 
 import ./block { Block }
-import ./tile { Depth, Endpoints, Levels, blend, expand, tile_pixels }
+import ./tile { Depth, Endpoints, Shades, blend, expand, tile_pixels }
 
-pub const best_for_5_bits = best_levels(5)
-pub const best_for_6_bits = best_levels(6)
+pub const best_for_5_bits = best_shades(5)
+pub const best_for_6_bits = best_shades(6)
 
 // Their colour at index 1 is as near as can be to the pixels' mean.
 pub simd fn flat_endpoints(pixels: Block) -> Endpoints {
@@ -31,10 +31,10 @@ inline fn mean(channel: [u8; tile_pixels], is_inside: [Bool; tile_pixels]) -> u8
   u8((total + count / 2) / count)
 }
 
-// For each value, the levels whose blend at index 1 is nearest to it. Levels that are close
+// For each value, the shades whose blend at index 1 is nearest to it. Shades that are close
 // together are preferred, since their other blends then suit the pixels that differ a little.
-fn best_levels(depth: Depth) -> [Levels; 256] {
-  var best = [Levels { start: 0, end: 0 }; 256], misses = [256; 256]
+fn best_shades(depth: Depth) -> [Shades; 256] {
+  var best = [Shades { start: 0, end: 0 }; 256], misses = [256; 256]
   for gap in [0, 1, -1, 2, -2, 3, -3] {
     for start in max(0, -gap)..(1 << depth) - max(0, gap) {
       blended = blend(expand(start, depth), expand(start + gap, depth), 1)
@@ -42,7 +42,7 @@ fn best_levels(depth: Depth) -> [Levels; 256] {
         miss = (value - blended).abs()
         if miss < misses[value] {
           misses[value] = miss
-          best[value] = Levels { start, end: start + gap }
+          best[value] = Shades { start, end: start + gap }
         }
       }
     }

@@ -3,7 +3,7 @@
 import ./block { Block }
 import ./image { Colour }
 import ./tile {
-  Channel, Depth, Endpoints, Level, PixelCount, Slot, endpoint_colour, pack_endpoint, tile_pixels,
+  Channel, Depth, Endpoints, Shade, PixelCount, Slot, endpoint_colour, pack_endpoint, tile_pixels,
 }
 
 type Covariance = Int where -(1 << 24) < it < 1 << 24
@@ -155,7 +155,7 @@ inline fn dot(a: [Covariance; 3], b: [Covariance; 3]) -> AxisPart {
 }
 
 pub fn to_endpoint(colour: Colour) -> u16 {
-  pack_endpoint(to_level(colour.red, 5), to_level(colour.green, 6), to_level(colour.blue, 5))
+  pack_endpoint(to_shade(colour.red, 5), to_shade(colour.green, 6), to_shade(colour.blue, 5))
 }
 
 // The first guess is the limit on a tile's error, so bad rounding here would loosen that limit.
@@ -166,8 +166,8 @@ pub proof fn endpoint_stays_near(colour: Colour) {
   claim -4 <= back.blue - colour.blue <= 4
 }
 
-inline fn to_level(value: u8, depth: Depth) -> Level {
-  // It's the nearest level, on a scale whose top level is 255.
+inline fn to_shade(value: u8, depth: Depth) -> Shade {
+  // It's the nearest shade, on a scale whose top shade is 255.
   claim (255 * result - value * ((1 << depth) - 1)).abs() <= 127
 
   (Int(value) * ((1 << depth) - 1) + 127) / 255

@@ -4,7 +4,7 @@
 import ./block { Block }
 import ./flat { flat_endpoints }
 import ./guess { first_guess }
-import ./tile { Depth, Endpoints, Level, Levels, Tile, blend, expand, tile_pixels }
+import ./tile { Depth, Endpoints, Shade, Shades, Tile, blend, expand, tile_pixels }
 
 // This bounds a tile's time. Nearly all tiles stop improving long before it.
 pub const max_refits = 8
@@ -69,7 +69,7 @@ inline fn split_fields(word: u64) -> Totals {
 // Solves for the start s and end e that bring (p * s + q * e) / 3 nearest to each pixel's value x,
 // where q is its index and p is 3 - q. Returns none if the pixels all have the same index, since
 // there's then no single answer.
-inline fn refit_channel(counts: Totals, sums: Totals, depth: Depth) -> Levels? {
+inline fn refit_channel(counts: Totals, sums: Totals, depth: Depth) -> Shades? {
   pp: Int = 9 * counts[0] + 4 * counts[1] + counts[2]
   pq: Int = 2 * counts[1] + 2 * counts[2]
   qq: Int = counts[1] + 4 * counts[2] + 9 * counts[3]
@@ -78,10 +78,10 @@ inline fn refit_channel(counts: Totals, sums: Totals, depth: Depth) -> Levels? {
   determinant = pp * qq - pq * pq
   if determinant <= 0 { return none }
 
-  start = level_below(3 * (qq * px - pq * qx), determinant, depth)
-  end = level_below(3 * (pp * qx - pq * px), determinant, depth)
+  start = shade_below(3 * (qq * px - pq * qx), determinant, depth)
+  end = shade_below(3 * (pp * qx - pq * px), determinant, depth)
 
-  // The two roundings interact, so the nearest level to each often isn't the best pair.
+  // The two roundings interact, so the nearest shade to each often isn't the best pair.
   var best = Int.max_value()
   for choice in 0..4 {
     cost =
@@ -89,11 +89,11 @@ inline fn refit_channel(counts: Totals, sums: Totals, depth: Depth) -> Levels? {
     best = min(best, cost * 4 + choice)
   }
 
-  Levels { start: start + (best & 1), end: end + ((best >> 1) & 1) }
+  Shades { start: start + (best & 1), end: end + ((best >> 1) & 1) }
 }
 
-// The lower of the two levels that lie nearest to a fraction, which may be outside 0 to 255.
-inline fn level_below(numerator: Int, denominator: Int, depth: Depth) -> Level {
+// The lower of the two shades that lie nearest to a fraction, which may be outside 0 to 255.
+inline fn shade_below(numerator: Int, denominator: Int, depth: Depth) -> Shade {
   require denominator > 0
 
   top = (1 << depth) - 1

@@ -53,7 +53,7 @@ test "least squares recovers the endpoints that made the pixels" (made: Tile) {
 
 test "a line that leaves the range of a channel stops at its ends" {
   // Values of 10 and 245 at the middle indices ask for endpoints of -225 and 480.
-  expect refit_channel([0, 1, 1, 0], [0, 10, 245, 0], 5) == Levels { start: 0, end: 31 }
+  expect refit_channel([0, 1, 1, 0], [0, 10, 245, 0], 5) == Shades { start: 0, end: 31 }
 }
 
 test "a tile of any one colour comes back within 1 in each channel" {

@@ -170,8 +170,8 @@ inline fn spread(words: [u64; 4], low: Int, swaps_blue: Bool) -> Lanes<u16> {
   lanes
 }
 
-// A mask leaves just a lane's level, and the top half of one product both brings it down and
-// repeats its top bits. That needs the level to start high enough, which is why blue's bytes are
+// A mask leaves just a lane's shade, and the top half of one product both brings it down and
+// repeats its top bits. That needs the shade to start high enough, which is why blue's bytes are
 // swapped.
 const masks = by_channel(0xf800, 0x07e0, 0x1f00)
 const scales = by_channel(33 << 3, 65 << 7, 33 << 6)

@@ -20,30 +20,32 @@ pub type BlendIndex = Int where 0 <= it <= 3
 // Red, green or blue.
 pub type Channel = Int where 0 <= it < 3
 
-// How many bits an endpoint has for one channel, and the number that they hold.
+// How many bits an endpoint has for one channel.
 pub type Depth = Int where 5 <= it <= 6
-pub type Level = Int where 0 <= it < 64
+
+// The number that those bits hold: one of 32 shades of red or blue, or of 64 shades of green.
+pub type Shade = Int where 0 <= it < 64
 
 // One channel of both endpoints.
-pub data Levels { start: Level, end: Level }
+pub data Shades { start: Shade, end: Shade }
 
 pub data Endpoints { start: u16, end: u16 }
 pub data Tile { endpoints: Endpoints, indices: u32 }
 
-// Spreads a level over 0 to 255 by repeating its top bits, which keeps black and white exact.
-pub inline fn expand(level: Level, depth: Depth) -> u8 {
-  require level < 1 << depth
+// Spreads a shade over 0 to 255 by repeating its top bits, which keeps black and white exact.
+pub inline fn expand(shade: Shade, depth: Depth) -> u8 {
+  require shade < 1 << depth
 
-  u8(if depth == 5 { (level * 33) >> 2 } else { (level * 65) >> 4 })
+  u8(if depth == 5 { (shade * 33) >> 2 } else { (shade * 65) >> 4 })
 }
 
-pub fn pack_endpoint(red: Level, green: Level, blue: Level) -> u16 {
+pub fn pack_endpoint(red: Shade, green: Shade, blue: Shade) -> u16 {
   require red < 32, blue < 32
 
   u16((red << 11) | (green << 5) | blue)
 }
 
-pub inline fn Endpoints.of(red: Levels, green: Levels, blue: Levels) -> Endpoints {
+pub inline fn Endpoints.of(red: Shades, green: Shades, blue: Shades) -> Endpoints {
   require max(red.start, red.end) < 32, max(blue.start, blue.end) < 32
 
   Endpoints {

@@ -84,20 +84,20 @@ pub proof fn blends_are_plain(endpoints: Row<u32>, channel: Channel) {
   }
 }
 
-pub inline fn top_level(channel: Channel) -> u16 {
+pub inline fn top_shade(channel: Channel) -> u16 {
   if channel == 1 { 63 } else { 31 }
 }
 
-// Where a channel's level lies in an endpoint.
-pub inline fn level_shift(channel: Channel) -> Int {
+// Where a channel's shade lies in an endpoint.
+pub inline fn shade_shift(channel: Channel) -> Int {
   if channel == 0 { 11 } else if channel == 1 { 5 } else { 0 }
 }
 
 // `tile.expand`, in 16 bits.
-pub inline fn expand(level: u16, channel: Channel) -> Value {
-  require level <= top_level(channel)
+pub inline fn expand(shade: u16, channel: Channel) -> Value {
+  require shade <= top_shade(channel)
 
-  i16(if channel == 1 { (level * 65) >> 4 } else { (level * 33) >> 2 })
+  i16(if channel == 1 { (shade * 65) >> 4 } else { (shade * 33) >> 2 })
 }
 
 // One channel of both endpoints, which are the blends at indices 0 and 3.
@@ -110,7 +110,7 @@ pub inline fn outer_blends(endpoints: Row<u32>, channel: Channel) -> Pairs<Value
   packed = halves(endpoints)
   var outer: Pairs<Value> = [0; 2 * lanes]
   for k in 0..2 * lanes {
-    outer[k] = expand((packed[k] >> level_shift(channel)) & top_level(channel), channel)
+    outer[k] = expand((packed[k] >> shade_shift(channel)) & top_shade(channel), channel)
   }
 
   outer

@@ -10,8 +10,8 @@ import ../guess {
   scaled_covariance, to_endpoint,
 }
 import ../image { Colour }
-import ../tile { Channel, Levels, PixelCount, Slot, tile_pixels, tile_side }
-import ./colours { Axes, Colours, level_shift, top_level, unpacked, value_of }
+import ../tile { Channel, Shades, PixelCount, Slot, tile_pixels, tile_side }
+import ./colours { Axes, Colours, shade_shift, top_shade, unpacked, value_of }
 import ./pixels { Strip, Total, are_totals, slot_holds_colour, tile_total }
 import ./vectors { Lane, Line, Plane, Row, joined, lanes, plane_sum, set_pairs, strip_width }
 
@@ -57,8 +57,8 @@ inline fn endpoints_at(strip: Strip, lowest: Row<u32>, highest: Row<u32>) -> Row
       }
 
       prove values[k] == value_of(end_colour(strip, lowest, highest, k), channel)
-      proof level_is_packed(end_colour(strip, lowest, highest, k), channel)
-      endpoints[k] |= placed_level(values[k], channel)
+      proof shade_is_packed(end_colour(strip, lowest, highest, k), channel)
+      endpoints[k] |= placed_shade(values[k], channel)
     }
   }
 
@@ -69,8 +69,8 @@ inline fn endpoints_at(strip: Strip, lowest: Row<u32>, highest: Row<u32>) -> Row
   joined(endpoints)
 }
 
-inline fn placed_level(value: ByteValue, channel: Channel) -> u16 {
-  ((value * top_level(channel) + 127) / 255) << level_shift(channel)
+inline fn placed_shade(value: ByteValue, channel: Channel) -> u16 {
+  ((value * top_shade(channel) + 127) / 255) << shade_shift(channel)
 }
 
 inline fn values_at(
@@ -399,10 +399,10 @@ const flat_bits = [
   placed(best_for_5_bits, 2),
 ]
 
-fn placed(best: [Levels; 256], channel: Channel) -> [u32; 256] {
+fn placed(best: [Shades; 256], channel: Channel) -> [u32; 256] {
   var bits = [u32(0); 256]
-  for mean, levels in best {
-    bits[mean] = u32((levels.start | (levels.end << 16)) << level_shift(channel))
+  for mean, shades in best {
+    bits[mean] = u32((shades.start | (shades.end << 16)) << shade_shift(channel))
   }
 
   bits

@@ -2,7 +2,7 @@
 // before the next, so that the processor has other work while it waits for one of them.
 
 import ../tile { Channel, tile_pixels, tile_side }
-import ./colours { Value, expand, inner_blends, level_shift, top_level }
+import ./colours { Value, expand, inner_blends, shade_shift, top_shade }
 import ./pixels { Fits, Strip, Total }
 import ./vectors {
   Pairs, Plane, Row, index_line, joined, lanes, line_sum, pair_sum, plane_sum, set_pairs,
@@ -11,7 +11,7 @@ import ./vectors {
 
 type Bit = i8 where 0 <= it <= 1
 type Count = i32 where 0 <= it <= tile_pixels
-type Level = u16 where it < 64
+type Shade = u16 where it < 64
 
 // For indices 1, 2 and 3: how many pixels have each, and what a channel of them adds up to.
 // Index 0 has whatever is left.
@@ -30,14 +30,14 @@ pub simd fn refit_endpoints(strip: Strip, current: Fits) -> Row<u32> {
     sum_by_index(strip.planes[2], masks),
   ]
 
-  var below: [Pairs<Level>; 3] = [[0; 2 * lanes]; 3], packed = [u16(0); 2 * lanes]
+  var below: [Pairs<Shade>; 3] = [[0; 2 * lanes]; 3], packed = [u16(0); 2 * lanes]
   for channel in 0..3 {
-    below[channel] = levels_below(counts, sums[channel], strip.totals[channel], channel)
+    below[channel] = shades_below(counts, sums[channel], strip.totals[channel], channel)
   }
 
   for channel in 0..3 {
-    levels = best_rounding(below[channel], counts, sums[channel], strip.totals[channel], channel)
-    for k in 0..2 * lanes { packed[k] |= levels[k] }
+    shades = best_rounding(below[channel], counts, sums[channel], strip.totals[channel], channel)
+    for k in 0..2 * lanes { packed[k] |= shades[k] }
   }
 
   var endpoints = joined(packed)
@@ -99,16 +99,16 @@ inline fn sum_by_index(plane: Plane<u8>, masks: [Plane<Bit>; 3]) -> Sums {
   sums
 }
 
-// Fits a line to the values x by their indices q, and returns the levels just below its two ends.
+// Fits a line to the values x by their indices q, and returns the shades just below its two ends.
 //
 // The floats give exactly the integer answer. Unless it's out of range anyway, each number is whole
 // and under 2^24, and a quotient that isn't whole is too far from one to round to it.
-inline fn levels_below(
+inline fn shades_below(
   counts: Counts,
   sums: Sums,
   totals: Row<Total>,
   channel: Channel,
-) -> Pairs<Level> {
+) -> Pairs<Shade> {
   var starts = [F32(0); lanes], ends = [F32(0); lanes]
   for lane in 0..lanes {
     q = F32(counts[0][lane] + 2 * counts[1][lane] + 3 * counts[2][lane])
@@ -118,26 +118,26 @@ inline fn levels_below(
     start = qq * x - q * qx
     end = start + 3 * (tile_pixels * qx - q * x)
     divisor = 255 * (tile_pixels * qq - q * q)
-    starts[lane] = start * F32(top_level(channel)) / divisor
-    ends[lane] = end * F32(top_level(channel)) / divisor
+    starts[lane] = start * F32(top_shade(channel)) / divisor
+    ends[lane] = end * F32(top_shade(channel)) / divisor
   }
 
-  var levels: Pairs<Level> = [0; 2 * lanes]
+  var shades: Pairs<Shade> = [0; 2 * lanes]
   set_pairs(
-    edit levels,
+    edit shades,
     lane => u16(starts[lane].to_int_clamped(0, 63)),
     lane => u16(ends[lane].to_int_clamped(0, 63)),
   )
-  levels
+  shades
 }
 
 // What index 0 has is never negative, but the compiler can't tell.
 type Tally = i16 where -3 * 4080 <= it <= 4080
 type SmallTally = i16 where -3 * 16 <= it <= 16
 
-// Tries rounding each end down and up, and returns the best levels in their place in an endpoint.
+// Tries rounding each end down and up, and returns the best shades in their place in an endpoint.
 inline fn best_rounding(
-  below: Pairs<Level>,
+  below: Pairs<Shade>,
   counts: Counts,
   sums: Sums,
   totals: Row<Total>,
@@ -160,9 +160,9 @@ inline fn best_rounding(
 
   var rounded: [Pairs<Value>; 2] = [[0; 2 * lanes]; 2]
   for k in 0..2 * lanes {
-    level = min(below[k], top_level(channel) - 1)
-    rounded[0][k] = expand(level, channel)
-    rounded[1][k] = expand(level + 1, channel)
+    shade = min(below[k], top_shade(channel) - 1)
+    rounded[0][k] = expand(shade, channel)
+    rounded[1][k] = expand(shade + 1, channel)
   }
 
   var best = [i32.max_value(); lanes]
@@ -188,13 +188,13 @@ inline fn best_rounding(
     }
   }
 
-  var levels = [u16(0); 2 * lanes], steps: Pairs<Step> = [0; 2 * lanes]
+  var shades = [u16(0); 2 * lanes], steps: Pairs<Step> = [0; 2 * lanes]
   set_pairs(edit steps, lane => u16(best[lane] & 1), lane => u16((best[lane] >> 1) & 1))
   for k in 0..2 * lanes {
-    levels[k] = (min(below[k], top_level(channel) - 1) + steps[k]) << level_shift(channel)
+    shades[k] = (min(below[k], top_shade(channel) - 1) + steps[k]) << shade_shift(channel)
   }
 
-  levels
+  shades
 }
 
 type Step = u16 where it <= 1

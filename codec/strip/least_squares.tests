@@ -1,7 +1,7 @@
 import random
 
-// The level below each end of the best line, by Cramer's rule in whole numbers.
-fn exact_levels(counts: [Int], sums: [Int], top: Int) -> List<Int> {
+// The shade below each end of the best line, by Cramer's rule in whole numbers.
+fn exact_shades(counts: [Int], sums: [Int], top: Int) -> List<Int> {
   var pp = 0, pq = 0, qq = 0, px = 0, qx = 0
   for q in 0..4 {
     p = 3 - q
@@ -13,7 +13,7 @@ fn exact_levels(counts: [Int], sums: [Int], top: Int) -> List<Int> {
   [qq * px - pq * qx, pp * qx - pq * px].map(end => (3 * end * top / divisor).clamp(0, 63))
 }
 
-// A float that's a little off only shows where an end lies right on a level, which random pixels
+// A float that's a little off only shows where an end lies right on a shade, which random pixels
 // hardly ever give. Thirds of 255 do, so most lanes have those.
 fn edgy_sums(counts: [Int], lane: Int, edit rng: random.Rng) -> List<Int> {
   counts.map(count => match lane {
@@ -23,7 +23,7 @@ fn edgy_sums(counts: [Int], lane: Int, edit rng: random.Rng) -> List<Int> {
   })
 }
 
-fn expect_exact_levels(counts: [Int], channel: Channel, edit rng: random.Rng) {
+fn expect_exact_shades(counts: [Int], channel: Channel, edit rng: random.Rng) {
   sums = List.filled_by(lanes, lane => edgy_sums(counts, lane, edit rng))
   var lane_counts: Counts = [[0; lanes]; 3], lane_sums: Sums = [[0; lanes]; 3]
   var totals: Row<Total> = [0; lanes]
@@ -35,9 +35,9 @@ fn expect_exact_levels(counts: [Int], channel: Channel, edit rng: random.Rng) {
     }
   }
 
-  levels = levels_below(lane_counts, lane_sums, totals, channel).map(level => Int(level))
+  shades = shades_below(lane_counts, lane_sums, totals, channel).map(shade => Int(shade))
   for lane in 0..lanes {
-    expect levels.chunk(lane, 2) == exact_levels(counts, sums[lane], top_level(channel))
+    expect shades.chunk(lane, 2) == exact_shades(counts, sums[lane], top_shade(channel))
   }
 }
 
@@ -48,7 +48,7 @@ test "the floats give the integer answer, however the pixels are shared among th
     for threes in 0..=16 - ones - twos {
       counts = [16 - ones - twos - threes, ones, twos, threes]
       if counts.has(16) { continue }  // One index alone doesn't fix a line.
-      for channel in 0..3 { expect_exact_levels(counts, channel, edit rng) }
+      for channel in 0..3 { expect_exact_shades(counts, channel, edit rng) }
     }
   }
 }

@@ -21,8 +21,8 @@ const side = 64
 // Black and white specks, of which about two fit in a pixel at the globe's middle, as in main.stet.
 fn specks(with_levels: Bool) -> List<u8> {
   var rng = random.new(1)
-  shades = [Colour(0, 0, 0), Colour(255, 255, 255)]
-  tiletex.encode(Image.filled_by(320, 160, (_, _) => shades[rng.below(2)]), with_levels)
+  colours = [Colour(0, 0, 0), Colour(255, 255, 255)]
+  tiletex.encode(Image.filled_by(320, 160, (_, _) => colours[rng.below(2)]), with_levels)
 }
 
 // How much a slight turn changes the pixels that lie between two distances from the globe's centre.

@@ -40,7 +40,7 @@ pub fn any_pixels(edit rng: random.Rng) -> [Colour; 16] {
   pixels
 }
 
-// Endpoints that have each pair of levels in each channel, with the start's and the end's green.
+// Endpoints that have each pair of shades in each channel, with the start's and the end's green.
 // The channels don't carry into each other, so these stand for every pair of endpoints.
 pub fn endpoint_pairs() -> List<(Int, Int, Endpoints)> {
   List.filled_by(64 * 64, at => {

@@ -241,12 +241,12 @@ spec fn end_colour(strip: Strip, lowest: Row<u32>, highest: Row<u32>, k: Int) ->
 spec fn packed_up_to(colour: Colour, count: Int) -> u16 {
   opaque
 
-  (if count > 0 { placed_level(colour.red, 0) } else { 0 })
-    | (if count > 1 { placed_level(colour.green, 1) } else { 0 })
-    | (if count > 2 { placed_level(colour.blue, 2) } else { 0 })
+  (if count > 0 { placed_shade(colour.red, 0) } else { 0 })
+    | (if count > 1 { placed_shade(colour.green, 1) } else { 0 })
+    | (if count > 2 { placed_shade(colour.blue, 2) } else { 0 })
 }
 
-proof fn level_is_packed(colour: Colour, channel: Channel) {
+proof fn shade_is_packed(colour: Colour, channel: Channel) {
   claim packed_up_to(colour, channel + 1)
-    == packed_up_to(colour, channel) | placed_level(value_of(colour, channel), channel)
+    == packed_up_to(colour, channel) | placed_shade(value_of(colour, channel), channel)
 }
