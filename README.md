@@ -110,11 +110,11 @@ Reading, of a map or any of its levels:
 - `nearest` returns the pixel that a point lies in, and `bilinear` mixes the four around it, each with its own weight. That holds across the seam, and at the poles and beyond them (proved.stet).
 - `trilinear` picks the two levels around its footprint, and the weight that NOTES.md gives. Each channel lies between those levels' `bilinear` colours, and a footprint of 2^k gives exactly level k's (proved.stet). That the mix follows the weight is only tested.
 - `trilinear_from` gives `trilinear`'s colour at its first point, for the footprint that it found. Swapping the neighbours never changes that colour, and if both are the point again, it's level 0's (proved.stet).
-- That footprint is finite, and never less than the step down to a neighbour. The seam doesn't stretch a step along a row: from `u` = 0.999 to 0.001 counts as no more than 0.002 of the width (codec/steps.stet). That a step across counts at all, and the footprint's exact size, are only tested.
+- That footprint is finite, and never less than the step down to a neighbour. The seam doesn't stretch a step along a row: from `u` = 0.999 to 0.001 counts as no more than 0.002 of the width (codec/footprint.stet). That a step across counts at all, and the footprint's exact size, are only tested.
 - `open`, `level`, `pixel`, `nearest`, `bilinear`, `trilinear` and `trilinear_from` allocate nothing.
 - No data can make those calls, `encode` or `decode` panic, apart from the caller's mistakes above and running out of memory. An importer that says `must not panic` proves that again for reading (test/any_reader.sh).
 
-How `nearest` and `bilinear` find and mix their pixels (codec/address.stet and codec/sampler.stet):
+How `nearest` and `bilinear` find and mix their pixels (codec/address.stet and codec/corner_mix.stet):
 
 - The pixel that's chosen for a point is the one that it lies in, to within a hundredth of a pixel.
 - The two columns or rows that are mixed, with their weights, are centred on the point to the nearest 256th of a pixel, give or take a hundredth of that. Within half a pixel of a pole, and beyond it, there's only that pole's row.
@@ -148,7 +148,7 @@ Encoding:
 - That encoding 8192 by 4096 or 8191 by 4095 with levels needs under 8 MB beyond its result (test/memory.sh).
 - That the bytes and a full decode are the same on 1, 2, 3, 4, 7 and 16 cores, and that `encode_by` asks for each pixel once, and for none outside the map (test/cores.sh).
 - That `u` still wraps beyond 10^15 turns.
-- That the footprint which `trilinear_from` finds is right to one part in a million, or a millionth of a pixel, on maps of any size, and that the seam stays sharp for slanted steps and on other turns (codec/steps.tests).
+- That the footprint which `trilinear_from` finds is right to one part in a million, or a millionth of a pixel, on maps of any size, and that the seam stays sharp for slanted steps and on other turns (codec/footprint.tests).
 - That the bits mean what the format says, against a decoder that reads one bit at a time.
 - That an encoded map looks like the image. Refitting removes over a tenth of the error in noisy tiles, and a tile of one colour comes back within 1 in each channel.
 - That a program which says `must not panic` is released. Its own release has to find the proof, so that's tried on a few programs, one of which makes every reading call on any bytes and numbers (test/any_reader.sh and test/releases.sh).

@@ -5,15 +5,15 @@ import ./codec/address {
 }
 import ./codec/bands { holds_level }
 import ./codec/block { block_in, squared_error }
-import ./codec/footprint { Detail, detail_at, power_of_two_is_one_level }
+import ./codec/corner_mix { mix_colours }
+import ./codec/encoding { is_block_at }
+import ./codec/footprint { footprint_at, staying_put_is_under_a_pixel }
 import ./codec/guess { first_guess }
+import ./codec/level_mix { Detail, detail_at, power_of_two_is_one_level }
 import ./codec/levels { level_start, smaller_levels }
 import ./codec/picture { picture_in }
 import ./codec/refit { is_no_worse_than_guess }
-import ./codec/rows { is_block_at }
-import ./codec/sampler { mix_colours }
 import ./codec/shrink { level_picture }
-import ./codec/steps { footprint_at, staying_put_is_under_a_pixel }
 import ./codec/tile { Tile }
 import ./tiletex { Colour, Image, Point, Texture, encode, open }
 

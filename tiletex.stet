@@ -6,18 +6,18 @@ pub module
 import ./codec/address { Ruler, full_weight, weight_bits }
 import ./codec/bands { encode_levels, holds_level, rows_per_step }
 import ./codec/block { block_in }
-import ./codec/footprint { Detail, detail_at, mix_levels }
+import ./codec/corner_mix
+import ./codec/encoding { encode_row, is_block_at, is_fitted }
+import ./codec/footprint { footprint_at }
 import ./codec/header { Header, header_bytes, tiles_along }
 import ./codec/image
+import ./codec/level_mix { Detail, detail_at, mix_levels }
 import ./codec/levels {
   level_height, level_start, level_width, next_height, next_width, smaller_bytes, smaller_levels,
 }
 import ./codec/lookup
 import ./codec/picture { Picture, picture_in }
 import ./codec/refit { is_no_worse_than_guess }
-import ./codec/rows { encode_row, is_block_at, is_fitted }
-import ./codec/sampler
-import ./codec/steps { footprint_at }
 import ./codec/strip/decoding { decode_strip, strip_colour }
 import ./codec/strip/vectors { lanes, strip_width }
 import ./codec/tile { Slot, Tile, tile_bytes, tile_side }
@@ -26,7 +26,7 @@ pub type LevelCount = levels.LevelCount
 
 pub type Colour = image.Colour
 pub type Image = image.Image
-pub type Point = steps.Point
+pub type Point = footprint.Point
 pub type Side = image.Side
 pub type Malformed = header.Malformed
 
@@ -271,13 +271,13 @@ pub simd fn Texture.bilinear(self, u: F64, v: F64) -> Colour {
   words = [@word_at(x, y), @word_at(x + 1, y), @word_at(x, y + 1), @word_at(x + 1, y + 1)]
   proof address.ruler_agrees(@width, address.fraction(u))
   proof address.ruler_agrees(@height, v)
-  prove sampler.corner_colours(words, slot_of(x, y)) == [
+  prove corner_mix.corner_colours(words, slot_of(x, y)) == [
     @stored_colour(x, y),
     @stored_colour(x + 1, y),
     @stored_colour(x, y + 1),
     @stored_colour(x + 1, y + 1),
   ]
-  sampler.mix_tiles(words, slot_of(x, y), across & (full_weight - 1), down & (full_weight - 1))
+  corner_mix.mix_tiles(words, slot_of(x, y), across & (full_weight - 1), down & (full_weight - 1))
 }
 
 // The plain way, which also handles the seam and the poles.
@@ -293,7 +293,7 @@ fn Texture.bilinear_anywhere(self, u: F64, v: F64) -> Colour {
     @pixel(columns.second, rows.second),
   ]
 
-  sampler.mix_colours(corners, columns.weight, rows.weight)
+  corner_mix.mix_colours(corners, columns.weight, rows.weight)
 }
 
 // Like `bilinear`, for a screen pixel that spans `footprint` of level 0's pixels. It mixes the two

@@ -5,6 +5,7 @@
 part proofs/bands
 
 import parallel
+import ./encoding { encode_row }
 import ./header { tiles_along }
 import ./image { Colour, Side, black, max_pixels }
 import ./levels {
@@ -12,7 +13,6 @@ import ./levels {
   smaller_levels,
 }
 import ./picture { Picture }
-import ./rows { encode_row }
 import ./shrink { level_picture, shrunk, shrunk_at, shrunk_pixel }
 import ./tile { tile_bytes, tile_side }
 

@@ -3,7 +3,7 @@
 import ./block { Block }
 import ./image { Colour }
 import ./tile {
-  Channel, Depth, Endpoints, Shade, PixelCount, Slot, endpoint_colour, pack_endpoint, tile_pixels,
+  Channel, Depth, Endpoints, PixelCount, Shade, Slot, endpoint_colour, pack_endpoint, tile_pixels,
 }
 
 type Covariance = Int where -(1 << 24) < it < 1 << 24

@@ -1,9 +1,9 @@
 // A level's whole uncompressed image, which proofs describe and the encoder never holds.
 
 import ./block { pixel_or_black }
+import ./encoding { is_fitted }
 import ./header { tiles_along }
 import ./image { Colour, Image, Side, black, max_pixels }
-import ./rows { is_fitted }
 
 pub spec data Picture { width: Side, height: Side, rows: List<List<Colour>> }
   where width * height <= max_pixels

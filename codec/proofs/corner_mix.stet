@@ -1,6 +1,6 @@
 // Why the vector mix gives the plain one's colour.
 
-part of sampler
+part of corner_mix
 
 type Corner = Int where 0 <= it < 4
 type Lane = Int where 0 <= it < 16

@@ -1,7 +1,7 @@
 // Mixes the four pixels at the corners of a square, which go row by row, and rounds only at the
 // end.
 
-part proofs/sampler
+part proofs/corner_mix
 
 import ./address { Weight, full_weight }
 import ./image { Colour }
