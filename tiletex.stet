@@ -234,7 +234,7 @@ pub inline fn Texture.pixel(self, x: Int, y: Int) -> Colour {
   claim never panics
 
   at = @tile_offset(x, y)
-  lookup.stored_colour(@tiles[at..at + tile_bytes], slot_of(x, y))
+  lookup.look_up_colour(@tiles[at..at + tile_bytes], slot_of(x, y))
 }
 
 // Returns the pixel that a point lies in. The map spans 0 to 1 from left to right in u, and from

@@ -66,7 +66,7 @@ pub inline fn encode_row(
         is_fitted(tiles.load_le64(8 * column), width, height, column, row, colour_at)
       }
 
-      words = strip_at(edit strip, width, height, number, row, colour_at)
+      words = fit_strip_at(edit strip, width, height, number, row, colour_at)
       store_strip(edit tiles, number, words)
     }
   }
@@ -77,12 +77,12 @@ pub inline fn encode_row(
       is_fitted(tiles.load_le64(8 * done), width, height, done, row, colour_at)
     }
 
-    store_tile(edit tiles, column, tile_at(width, height, column, row, colour_at))
+    store_tile(edit tiles, column, fit_tile_at(width, height, column, row, colour_at))
   }
 }
 
 // `strip` is only scratch space.
-inline fn strip_at(
+inline fn fit_strip_at(
   edit strip: Strip,
   width: Side,
   height: Side,
@@ -114,7 +114,7 @@ inline fn strip_at(
   fit_strip(strip)
 }
 
-inline fn tile_at(
+inline fn fit_tile_at(
   width: Side,
   height: Side,
   column: Int,

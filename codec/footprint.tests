@@ -1,7 +1,7 @@
 import math { pi }
 import random
 
-const widest = 0xffff_ffff
+const longest = 0xffff_ffff
 
 // Measures in whole numbers for as long as it can, from the rule in README.md alone. Each u and v
 // is a count of 2^-52ths.
@@ -33,7 +33,7 @@ test "a footprint is right to one part in a million" (width: Side, height: Side,
     )
     a = (point.0 + 2 * any_offset(edit rng), point.1 + any_offset(edit rng))
     b = (point.0 + any_offset(edit rng), point.1)
-    for (across, down) in [(Int(width), Int(height)), (widest, widest), (widest, 1)] {
+    for (across, down) in [(Int(width), Int(height)), (longest, longest), (longest, 1)] {
       exact = max(plain_step(point, a, across, down), plain_step(point, b, across, down))
       expect is_close(footprint_at(point_of(point), point_of(a), point_of(b), across, down), exact)
     }
@@ -62,7 +62,7 @@ test "a huge u is a whole number of turns, and doesn't swallow the other" {
 
 test "at a pole and beyond it, half a turn of the widest map is no step" {
   v = each(-F64.max_value(), -0.0, 5e-324, 1.0, F64.max_value())
-  expect is_close(footprint_at(Point(0.0, v), Point(0.5, v), Point(0.0, v), widest, widest), 0.0)
+  expect is_close(footprint_at(Point(0.0, v), Point(0.5, v), Point(0.0, v), longest, longest), 0.0)
 }
 
 // Taking a fraction rounds a u that's just west of the seam, which matters most on the widest map.
@@ -71,8 +71,8 @@ test "a tiny step at the seam is right to a millionth of a pixel" (seed: u32) {
   for _ in 0..100 {
     (from, to) = (F64(any_offset(edit rng)).ldexp(-83), F64(any_offset(edit rng)).ldexp(-83))
     point = Point(from, 0.5)
-    exact = (to - from).abs() * F64(widest)
-    expect is_close(footprint_at(point, Point(to, 0.5), point, widest, 1), exact)
+    exact = (to - from).abs() * F64(longest)
+    expect is_close(footprint_at(point, Point(to, 0.5), point, longest, 1), exact)
   }
 }
 

@@ -46,13 +46,13 @@ pub proof fn power_of_two_is_one_level(level: Size, level_count: LevelCount) {
 
 pub inline fn mix_levels(larger: Colour, smaller: Colour, share: Share) -> Colour {
   Colour(
-    mix_channel(larger.red, smaller.red, share),
-    mix_channel(larger.green, smaller.green, share),
-    mix_channel(larger.blue, smaller.blue, share),
+    mix_by_share(larger.red, smaller.red, share),
+    mix_by_share(larger.green, smaller.green, share),
+    mix_by_share(larger.blue, smaller.blue, share),
   )
 }
 
-inline fn mix_channel(larger: u8, smaller: u8, share: Share) -> u8 {
+inline fn mix_by_share(larger: u8, smaller: u8, share: Share) -> u8 {
   claim -128 < 256 * result - ((256 - share) * larger + share * smaller) <= 128
   claim min(larger, smaller) <= result <= max(larger, smaller)
 

@@ -13,7 +13,7 @@ import ./tile { BlendIndex, Endpoints, Slot, Tile, endpoint_colour, tile_bytes }
 const parts: Parts = all_parts()
 const half_in_each = (1 << 23) + (1 << 13) + (1 << 1)
 
-pub inline fn stored_colour(stored: [u8], slot: Slot) -> Colour {
+pub inline fn look_up_colour(stored: [u8], slot: Slot) -> Colour {
   require stored.size == tile_bytes
   claim result == Tile.from_word(stored.load_le64(0)).colour(slot)
 
@@ -22,10 +22,10 @@ pub inline fn stored_colour(stored: [u8], slot: Slot) -> Colour {
   sum = u64(start_low[stored[0]]) + start_high[stored[1]] + end_low[stored[2]] + end_high[stored[3]]
 
   proof parts_add_up(index, stored[0], stored[1], stored[2], stored[3], sum)
-  unpacked(sum)
+  from_fields(sum)
 }
 
-inline fn unpacked(sum: u64) -> Colour {
+inline fn from_fields(sum: u64) -> Colour {
   Colour(u8.wrap(sum >> 24), u8.wrap(sum >> 14), u8.wrap(sum >> 2))
 }
 
@@ -52,26 +52,27 @@ fn part(index: BlendIndex, place: Int, byte: u8) -> u32 {
   colour = endpoint_colour(if place % 2 == 0 { u16(byte) } else { u16(byte) * 256 })
   thirds = if place < 2 { 3 - index } else { index }
   u32(
-    packed(thirds * colour.red, thirds * colour.green, thirds * colour.blue)
+    to_fields(thirds * colour.red, thirds * colour.green, thirds * colour.blue)
       + (if place == 0 { half_in_each } else { 0 })
   )
 }
 
 // Takes each channel in thirds.
-fn packed(red: Int, green: Int, blue: Int) -> Int {
+fn to_fields(red: Int, green: Int, blue: Int) -> Int {
   4 * red / 3 * (1 << 22) + 16 * green / 3 * (1 << 10) + 4 * blue / 3
 }
 
 // The rest proves that the four parts add up to the format's blend.
-spec fn joined(low: u8, high: u8) -> u16 { u16(low + 256 * high) }
+spec fn endpoint_from(low: u8, high: u8) -> u16 { u16(low + 256 * high) }
 
 // Red is all in an endpoint's high byte and blue in its low byte, while green is split between
 // them.
 proof fn bytes_add_up(low: u8, high: u8) {
   claim endpoint_colour(u16(low)).red == 0 and endpoint_colour(u16(high) * 256).blue == 0 by bits
-  claim endpoint_colour(joined(low, high)).red == endpoint_colour(u16(high) * 256).red by bits
-  claim endpoint_colour(joined(low, high)).blue == endpoint_colour(u16(low)).blue by bits
-  claim endpoint_colour(joined(low, high)).green
+  claim endpoint_colour(endpoint_from(low, high)).red
+    == endpoint_colour(u16(high) * 256).red by bits
+  claim endpoint_colour(endpoint_from(low, high)).blue == endpoint_colour(u16(low)).blue by bits
+  claim endpoint_colour(endpoint_from(low, high)).green
     == endpoint_colour(u16(low)).green + endpoint_colour(u16(high) * 256).green by bits
 }
 
@@ -84,19 +85,20 @@ proof fn fields_round(reds: [Thirds; 2], greens: [Thirds; 4], blues: [Thirds; 2]
     greens[0] + greens[1] + greens[2] + greens[3] <= 765,
     blues[0] + blues[1] <= 765
   require sum
-    == packed(0, greens[0], blues[0])
-      + packed(reds[0], greens[1], 0)
-      + packed(0, greens[2], blues[1])
-      + packed(reds[1], greens[3], 0)
+    == to_fields(0, greens[0], blues[0])
+      + to_fields(reds[0], greens[1], 0)
+      + to_fields(0, greens[2], blues[1])
+      + to_fields(reds[1], greens[3], 0)
       + half_in_each
-  claim unpacked(sum).red == (reds[0] + reds[1] + 1) / 3
-  claim unpacked(sum).green == (greens[0] + greens[1] + greens[2] + greens[3] + 1) / 3
-  claim unpacked(sum).blue == (blues[0] + blues[1] + 1) / 3
+  claim from_fields(sum).red == (reds[0] + reds[1] + 1) / 3
+  claim from_fields(sum).green == (greens[0] + greens[1] + greens[2] + greens[3] + 1) / 3
+  claim from_fields(sum).blue == (blues[0] + blues[1] + 1) / 3
 }
 
 proof fn parts_add_up(index: BlendIndex, a: u8, b: u8, c: u8, d: u8, sum: u64) {
   require sum == Int(part(index, 0, a)) + part(index, 1, b) + part(index, 2, c) + part(index, 3, d)
-  claim unpacked(sum) == Endpoints { start: joined(a, b), end: joined(c, d) }.colour(index)
+  claim from_fields(sum)
+    == Endpoints { start: endpoint_from(a, b), end: endpoint_from(c, d) }.colour(index)
 
   bytes_add_up(a, b)
   bytes_add_up(c, d)

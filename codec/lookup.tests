@@ -5,6 +5,6 @@ test "the lookup gives the plain blend, for every pair of endpoints and every in
   for (a, b, endpoints) in endpoint_pairs() {
     slot = (a + b) % 16
     stored = Tile { endpoints, indices: u32(index << (2 * slot)) }.word().le_bytes()
-    expect stored_colour(stored, slot) == endpoints.colour(index)
+    expect look_up_colour(stored, slot) == endpoints.colour(index)
   }
 }

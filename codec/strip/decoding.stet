@@ -29,7 +29,7 @@ pub simd fn decode_strip(tiles: [u8], edit pixels: [Colour], stride: Size) {
   // Each pixel is given all four of its tile's blends, and then picks one.
   var palettes = [[[u8(0); strip_width]; 4]; 3]
   for channel in 0..3 {
-    invariant every done in 0..channel { is_palette(palettes[done], endpoints, done) }
+    invariant every done in 0..channel { is_spread_palette(palettes[done], endpoints, done) }
 
     palettes[channel] = spread_palette(endpoints, channel)
   }
@@ -61,7 +61,7 @@ pub spec fn is_in_strip(at: Int, stride: Int) -> Bool {
 }
 
 inline fn spread_palette(endpoints: Row<u32>, channel: Channel) -> [Line<u8>; 4] {
-  claim is_palette(result, endpoints, channel)
+  claim is_spread_palette(result, endpoints, channel)
 
   outer = outer_blends(endpoints, channel)
   inner = inner_blends(outer)

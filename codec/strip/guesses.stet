@@ -13,7 +13,7 @@ import ../image { Colour }
 import ../tile { Channel, Shades, PixelCount, Slot, tile_pixels, tile_side }
 import ./colours { Axes, Colours, shade_shift, top_shade, unpacked, value_of }
 import ./pixels { Strip, Total, are_totals, slot_holds_colour, tile_total }
-import ./vectors { Lane, Line, Plane, Row, joined, lanes, plane_sum, set_pairs, strip_width }
+import ./vectors { Lane, Line, Plane, Row, from_halves, lanes, plane_sum, set_pairs, strip_width }
 
 // A tile that's half black and half white has the most, which is 2040 squared.
 type Covariance = i32 where -(1 << 22) < it < 1 << 22
@@ -66,7 +66,7 @@ inline fn endpoints_at(strip: Strip, lowest: Row<u32>, highest: Row<u32>) -> Row
     endpoints[k] == to_endpoint(end_colour(strip, lowest, highest, k))
   }
 
-  joined(endpoints)
+  from_halves(endpoints)
 }
 
 inline fn placed_shade(value: ByteValue, channel: Channel) -> u16 {

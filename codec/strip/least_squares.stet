@@ -5,7 +5,7 @@ import ../tile { Channel, tile_pixels, tile_side }
 import ./colours { Value, expand, inner_blends, shade_shift, top_shade }
 import ./pixels { Fits, Strip, Total }
 import ./vectors {
-  Pairs, Plane, Row, index_line, joined, lanes, line_sum, pair_sum, plane_sum, set_pairs,
+  Pairs, Plane, Row, from_halves, index_line, lanes, line_sum, pair_sum, plane_sum, set_pairs,
   strip_width,
 }
 
@@ -40,7 +40,7 @@ pub simd fn refit_endpoints(strip: Strip, current: Fits) -> Row<u32> {
     for k in 0..2 * lanes { packed[k] |= shades[k] }
   }
 
-  var endpoints = joined(packed)
+  var endpoints = from_halves(packed)
   for lane in 0..lanes {
     endpoints[lane] = if has_line(current.indices[lane]) {
       endpoints[lane]

@@ -173,7 +173,7 @@ pub simd fn Strip.choose_indices(self, endpoints: Row<u32>) -> Fits {
   costs = total_costs(start, totals, bases[0], parts)
   prove every lane in 0..lanes {
     every slot in 0..16 {
-      is_nearest(
+      is_best_index(
         @colour(lane, slot),
         unpacked(endpoints[lane]).palette(),
         (indices[lane] >> (2 * slot)) & 3,

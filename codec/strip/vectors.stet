@@ -39,7 +39,7 @@ pub inline fn halves(words: Row<u32>) -> Pairs<u16> {
   pairs
 }
 
-pub inline fn joined(pairs: Pairs<u16>) -> Row<u32> {
+pub inline fn from_halves(pairs: Pairs<u16>) -> Row<u32> {
   claim every lane in 0..lanes {
     u16.wrap(result[lane]) == pairs[2 * lane] and result[lane] >> 16 == pairs[2 * lane + 1]
   }

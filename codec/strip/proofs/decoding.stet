@@ -2,7 +2,7 @@
 
 part of decoding
 
-spec fn is_palette(palette: [Line<u8>; 4], endpoints: Row<u32>, channel: Channel) -> Bool {
+spec fn is_spread_palette(palette: [Line<u8>; 4], endpoints: Row<u32>, channel: Channel) -> Bool {
   every index in 0..4 {
     every x in 0..64 {
       palette[index][x] == blend_of(endpoints[x / 4], index, channel)
@@ -19,7 +19,7 @@ proof fn pixel_is_picked(
   down: Int,
 ) {
   require tiles.size == 128, 0 <= x < 64, 0 <= down < 4
-  require every channel in 0..3 { is_palette(palettes[channel], endpoints, channel) }
+  require every channel in 0..3 { is_spread_palette(palettes[channel], endpoints, channel) }
   require endpoints[x / 4] == u32.wrap(tiles.load_le64(x / 4 * 8))
   require bits[x] == u8.wrap(u32(tiles.load_le64(x / 4 * 8) >> 32) >> (8 * down))
   claim Colour(pick(palettes[0], bits, x), pick(palettes[1], bits, x), pick(palettes[2], bits, x))

@@ -62,7 +62,7 @@ spec fn are_bases(bases: [Row<Base>; 3], blends: [Colours; 4], lane: Lane) -> Bo
 }
 
 // `gain` is four times the difference between the error at this index and at index 0.
-spec fn is_nearest(colour: Colour, palette: [Colour; 4], index: Int, gain: Int) -> Bool {
+spec fn is_best_index(colour: Colour, palette: [Colour; 4], index: Int, gain: Int) -> Bool {
   opaque
 
   0 <= index < 4
@@ -87,7 +87,7 @@ proof fn score_is_nearest(
     are_score_axes(to_second, blends[0], blends[2], lane)
 
   spec score = least_score(colours, to_first, to_second, bases, lane)
-  claim is_nearest(colour, palette, score & 3, 4 * (score >> 2) - bases[0][lane])
+  claim is_best_index(colour, palette, score & 3, 4 * (score >> 2) - bases[0][lane])
 
   one = colours.along(lane, to_first, bases[1][lane])
   two = colours.along(lane, to_second, bases[2][lane])
@@ -130,7 +130,7 @@ proof fn cost_is_error(
   require totals.holds(lane, strip.totals[0][lane], strip.totals[1][lane], strip.totals[2][lane])
   require fits.costs[lane] == total_cost(start, totals, bases, parts, lane)
   require every slot in 0..16 {
-    is_nearest(
+    is_best_index(
       strip.colour(lane, slot),
       palette,
       (fits.indices[lane] >> (2 * slot)) & 3,
