@@ -9,11 +9,12 @@ import ./codec/block { block_in }
 import ./codec/corner_mix
 import ./codec/encoding { encode_row, is_block_at, is_fitted }
 import ./codec/footprint { footprint_at }
-import ./codec/header { Header, header_bytes, tiles_along }
+import ./codec/header { Header, header_bytes }
 import ./codec/image
 import ./codec/level_mix { Detail, detail_at, mix_levels }
 import ./codec/levels {
-  level_height, level_start, level_width, next_height, next_width, smaller_bytes, smaller_levels,
+  level_bytes, level_height, level_start, level_tiles, level_width, next_height, next_width,
+  row_bytes, smaller_bytes, smaller_levels, tiles_along,
 }
 import ./codec/lookup
 import ./codec/picture { Picture, picture_in }
@@ -105,14 +106,14 @@ pub fn encode_by(
     return stored
   }
 
-  row_bytes = tiles_along(width) * tile_bytes
+  row_size = row_bytes(width)
   edit tiles = stored[header_bytes..]
-  tiles.parallel_chunks(row_bytes, (offset, edit part) => {
+  tiles.parallel_chunks(row_size, (offset, edit part) => {
     invariant every row in 0..tiles_along(height) {
       every column in 0..tiles_along(width) {
-        if row * row_bytes < offset {
+        if row * row_size < offset {
           is_fitted(
-            tiles.load_le64(row * row_bytes + 8 * column),
+            tiles.load_le64(row * row_size + 8 * column),
             width,
             height,
             column,
@@ -123,7 +124,7 @@ pub fn encode_by(
       }
     }
 
-    encode_row(edit part, width, height, offset / row_bytes, colour_at)
+    encode_row(edit part, width, height, offset / row_size, colour_at)
   })
 
   stored
@@ -139,7 +140,7 @@ pub type Texture {
   columns: Ruler,
   rows: Ruler,
 }
-  where tiles.size == tiles_along(width) * tiles_along(height) * tile_bytes,
+  where tiles.size == level_tiles(width, height) * tile_bytes,
     columns.inner <= (width - 1) * full_weight,
     rows.inner <= (height - 1) * full_weight
   claim @columns == Ruler(@width) and @rows == Ruler(@height)
@@ -172,14 +173,13 @@ pub inline fn open(stored: [u8]) -> Texture fails Malformed {
 // The level that `all_tiles` starts with, as a map without levels. Its callers fill in the count,
 // since that would take a `proved require` here, which an importer's `must not panic` can't use.
 inline fn first_level(width: Side, height: Side, all_tiles: [u8]) -> Texture {
-  require all_tiles.size >= tiles_along(width) * tiles_along(height) * tile_bytes
+  require all_tiles.size >= level_tiles(width, height) * tile_bytes
 
-  size = tiles_along(width) * tiles_along(height) * tile_bytes
   Texture {
     width,
     height,
     level_count: 1,
-    tiles: all_tiles[..size],
+    tiles: all_tiles[..level_bytes(width, height)],
     all_tiles,
     columns: Ruler(width),
     rows: Ruler(height),
@@ -361,7 +361,7 @@ fn Texture.decode_band(self, edit band: [Colour], row: Int) {
   claim @is_decoded(band, row, @width)
 
   rows = min(tile_side, @height - row * tile_side)
-  tiles = @tiles.chunk(row, tiles_along(@width) * tile_bytes)
+  tiles = @tiles.chunk(row, row_bytes(@width))
   strip_count = if rows == tile_side { @width / strip_width } else { 0 }
   for number in 0..strip_count {
     invariant @is_decoded(band, row, 64 * number)
@@ -441,7 +441,7 @@ inline fn Texture.word_at(self, x: Int, y: Int) -> u64 {
 inline fn Texture.prefetch_below(self, x: Int, y: Int) {
   require 0 <= x < @width, 0 <= y < @height
 
-  @tiles.prefetch(@tile_offset(x, y) + 3 * tiles_along(@width) * tile_bytes)
+  @tiles.prefetch(@tile_offset(x, y) + 3 * row_bytes(@width))
 }
 
 // Where a pixel's tile is. A division by tile_side would spend several instructions on the sign.

@@ -6,15 +6,14 @@ part proofs/bands
 
 import parallel
 import ./encoding { encode_row }
-import ./header { tiles_along }
 import ./image { Colour, Side, black, max_pixels }
 import ./levels {
-  count_levels, level_height, level_start, level_width, next_height, next_width, smaller_bytes,
-  smaller_levels,
+  count_levels, level_bytes, level_height, level_start, level_width, next_height, next_width,
+  row_bytes, smaller_bytes, smaller_levels, tiles_along,
 }
 import ./picture { Picture }
 import ./shrink { level_picture, shrunk, shrunk_at, shrunk_pixel }
-import ./tile { tile_bytes, tile_side }
+import ./tile { tile_side }
 
 // How many of level 0's rows to take at a time. Half a million pixels make about 2 MB of bands, and
 // even the widest map gets a few rows of tiles to share among cores.
@@ -267,23 +266,21 @@ fn Band.encode(self, edit tiles: [u8], first_row: Size) {
 
   claim never panics
 
-  row_bytes = tiles_along(@width) * tile_bytes
-  edit fresh = tiles[first_row * row_bytes..@finished_rows() * row_bytes]
-  fresh.parallel_chunks(row_bytes, (offset, edit part) => {
+  row_size = row_bytes(@width)
+  edit fresh = tiles[first_row * row_size..@finished_rows() * row_size]
+  fresh.parallel_chunks(row_size, (offset, edit part) => {
     invariant every number in done..count {
       if 8 * (number - done) < offset { @is_tile(fresh.load_le64(8 * (number - done)), number) }
     }
 
-    @encode_one_row(edit part, first_row + offset / row_bytes)
+    @encode_one_row(edit part, first_row + offset / row_size)
   })
 
   prove every number in done..count { @is_tile(tiles.load_le64(8 * number), number) }
 }
 
 fn Band.encode_one_row(self, edit tiles: [u8], row: Size) {
-  require row < @finished_rows(),
-    @top <= tile_side * row,
-    tiles.size == tiles_along(@width) * tile_bytes
+  require row < @finished_rows(), @top <= tile_side * row, tiles.size == row_bytes(@width)
   spec first = row * tiles_along(@width)
   claim every number in first..first + tiles_along(@width) {
     @is_tile(tiles.load_le64(8 * (number - first)), number)
@@ -300,9 +297,7 @@ fn Band.finished_rows(self) -> Size {
 }
 
 // Where the level's tiles end.
-fn Band.end(self) -> Int {
-  @start + tiles_along(@width) * tiles_along(@height) * tile_bytes
-}
+fn Band.end(self) -> Int { @start + level_bytes(@width, @height) }
 
 inline fn Band.pixel(self, x: Int, y: Int) -> Colour {
   require 0 <= x < @width, @top <= y < @bottom

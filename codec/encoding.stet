@@ -1,8 +1,8 @@
 // Encodes one row of a map's tiles: in strips as far as they go, and then one at a time.
 
 import ./block { Block, same_pixels }
-import ./header { tiles_along }
 import ./image { Colour, Side, black }
+import ./levels { row_bytes, tiles_along }
 import ./refit { fit_tile, is_no_worse_than_guess }
 import ./strip/pixels { Strip }
 import ./strip/refits { fit_strip }
@@ -53,7 +53,7 @@ pub inline fn encode_row(
   row: Int,
   colour_at: pure fn(Int, Int) -> Colour,
 ) {
-  require 0 <= row < tiles_along(height), tiles.size == tiles_along(width) * tile_bytes
+  require 0 <= row < tiles_along(height), tiles.size == row_bytes(width)
   claim every column in 0..tiles_along(width) {
     is_fitted(tiles.load_le64(8 * column), width, height, column, row, colour_at)
   }

@@ -13,8 +13,10 @@
 // buffer no tile crosses a cache line.
 
 import ./image { Side }
-import ./levels { LevelCount, count_levels, next_height, next_width, smaller_bytes, smaller_levels }
-import ./tile { tile_bytes, tile_side }
+import ./levels {
+  LevelCount, count_levels, level_tiles, next_height, next_width, smaller_bytes, smaller_levels,
+}
+import ./tile { tile_bytes }
 
 pub const header_bytes = 16
 const magic = "tiletex"
@@ -45,9 +47,6 @@ pub Malformed is Shown {
   }
 }
 
-// How many tiles it takes to cover a side.
-pub fn tiles_along(side: Side) -> Int { (side + tile_side - 1) / tile_side }
-
 pub fn Header.level_count(self) -> LevelCount {
   if @has_levels { count_levels(@width, @height) } else { 1 }
 }
@@ -55,7 +54,7 @@ pub fn Header.level_count(self) -> LevelCount {
 // How many tiles there are in all the levels.
 pub inline fn Header.tile_count(self) -> Int {
   smaller = if @has_levels { smaller_tile_count(@width, @height) } else { 0 }
-  tiles_along(@width) * tiles_along(@height) + smaller
+  level_tiles(@width, @height) + smaller
 }
 
 fn smaller_tile_count(width: Side, height: Side) -> Int {
@@ -67,7 +66,7 @@ fn smaller_tile_count(width: Side, height: Side) -> Int {
     invariant level + smaller_levels(across, down) == count_levels(width, height)
 
     (across, down) = (next_width(across), next_height(down))
-    count += tiles_along(across) * tiles_along(down)
+    count += level_tiles(across, down)
   }
 
   count

@@ -2,8 +2,24 @@
 // half as high, until neither side can shrink.
 
 import ./image { Side }
+import ./tile { tile_bytes, tile_side }
 
 pub type LevelCount = Int where 1 <= it <= 32
+
+// How many tiles it takes to cover a side.
+pub fn tiles_along(side: Side) -> Int { (side + tile_side - 1) / tile_side }
+
+// How many bytes one row of tiles takes.
+pub inline fn row_bytes(width: Side) -> Int { tiles_along(width) * tile_bytes }
+
+pub inline fn level_tiles(width: Side, height: Side) -> Int {
+  tiles_along(width) * tiles_along(height)
+}
+
+// This overflows for the largest sides, so code that tests a size starts from `level_tiles`.
+pub inline fn level_bytes(width: Side, height: Side) -> Int {
+  level_tiles(width, height) * tile_bytes
+}
 
 pub inline fn next_width(width: Side) -> Side { max(width >> 1, 1) }
 
@@ -20,7 +36,7 @@ pub fn count_levels(width: Side, height: Side) -> LevelCount {
   1 + max(width / 2, height / 3).bit_width()
 }
 
-// The rest is the format's rule, in its own numbers.
+// The rest is the format's rule, in its own numbers. It checks the code above, so it's kept apart.
 
 pub spec fn width_after(width: Side) -> Side {
   if width == 1 { 1 } else { width / 2 }

@@ -2,8 +2,8 @@
 
 import ./block { pixel_or_black }
 import ./encoding { is_fitted }
-import ./header { tiles_along }
 import ./image { Colour, Image, Side, black, max_pixels }
+import ./levels { tiles_along }
 
 pub spec data Picture { width: Side, height: Side, rows: List<List<Colour>> }
   where width * height <= max_pixels
