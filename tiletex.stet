@@ -7,7 +7,7 @@ import ./codec/address { Ruler, full_weight, weight_bits }
 import ./codec/bands { encode_levels, holds_level, rows_per_step }
 import ./codec/block { block_in }
 import ./codec/corner_mix
-import ./codec/encoding { encode_row, is_block_at, is_fitted }
+import ./codec/encoding { encode_tiles, is_block_at, is_fitted }
 import ./codec/footprint { footprint_at }
 import ./codec/header { Header, header_bytes }
 import ./codec/image
@@ -103,29 +103,9 @@ pub fn encode_by(
   head.write(edit stored)
   if with_levels {
     encode_levels(edit stored[header_bytes..], width, height, rows_per_step(width), colour_at)
-    return stored
+  } else {
+    encode_tiles(edit stored[header_bytes..], width, height, colour_at)
   }
-
-  row_size = row_bytes(width)
-  edit tiles = stored[header_bytes..]
-  tiles.parallel_chunks(row_size, (offset, edit part) => {
-    invariant every row in 0..tiles_along(height) {
-      every column in 0..tiles_along(width) {
-        if row * row_size < offset {
-          is_fitted(
-            tiles.load_le64(row * row_size + 8 * column),
-            width,
-            height,
-            column,
-            row,
-            colour_at,
-          )
-        }
-      }
-    }
-
-    encode_row(edit part, width, height, offset / row_size, colour_at)
-  })
 
   stored
 }

@@ -1,8 +1,8 @@
-// Encodes one row of a map's tiles: in strips as far as they go, and then one at a time.
+// Encodes a map's tiles a row at a time: in strips as far as they go, and then one by one.
 
 import ./block { Block, same_pixels }
 import ./image { Colour, Side, black }
-import ./levels { row_bytes, tiles_along }
+import ./levels { level_tiles, row_bytes, tiles_along }
 import ./refit { fit_tile, is_no_worse_than_guess }
 import ./strip/pixels { Strip }
 import ./strip/refits { fit_strip }
@@ -44,6 +44,36 @@ pub spec fn is_block_at(
       not pixels.is_inside[slot] and pixels.colour(slot) == black
     }
   }
+}
+
+// Encodes a map without levels, on all cores. bands.stet does that for a map with them.
+pub inline fn encode_tiles(
+  edit tiles: [u8],
+  width: Side,
+  height: Side,
+  colour_at: pure fn(Int, Int) -> Colour,
+) {
+  require tiles.size == level_tiles(width, height) * tile_bytes
+  claim every row in 0..tiles_along(height) {
+    every column in 0..tiles_along(width) {
+      word = tiles.load_le64(8 * (row * tiles_along(width) + column))
+      is_fitted(word, width, height, column, row, colour_at)
+    }
+  }
+
+  row_size = row_bytes(width)
+  tiles.parallel_chunks(row_size, (offset, edit part) => {
+    invariant every row in 0..tiles_along(height) {
+      every column in 0..tiles_along(width) {
+        if row * row_size < offset {
+          word = tiles.load_le64(row * row_size + 8 * column)
+          is_fitted(word, width, height, column, row, colour_at)
+        }
+      }
+    }
+
+    encode_row(edit part, width, height, offset / row_size, colour_at)
+  })
 }
 
 pub inline fn encode_row(
