@@ -7,8 +7,10 @@ import ./codec/address { Ruler, full_weight, weight_bits }
 import ./codec/bands { encode_levels, holds_level, rows_per_step }
 import ./codec/block { block_in }
 import ./codec/corner_mix
+import ./codec/decoding { decode_tiles }
 import ./codec/encoding { encode_tiles, is_block_at, is_fitted }
 import ./codec/footprint { footprint_at }
+import ./codec/format { adds_up, stored_size }
 import ./codec/header { Header, header_bytes }
 import ./codec/image
 import ./codec/level_mix { Detail, detail_at, mix_levels }
@@ -19,8 +21,6 @@ import ./codec/levels {
 import ./codec/lookup
 import ./codec/picture { Picture, picture_in }
 import ./codec/refit { is_no_worse_than_guess }
-import ./codec/strip/decoding { decode_strip, strip_colour }
-import ./codec/strip/vectors { lanes, strip_width }
 import ./codec/tile { Slot, Tile, tile_bytes, tile_side }
 
 pub type LevelCount = levels.LevelCount
@@ -166,22 +166,6 @@ inline fn first_level(width: Side, height: Side, all_tiles: [u8]) -> Texture {
   }
 }
 
-// The format's rule for a header and a length, in its own numbers.
-spec fn adds_up(stored: [u8]) -> Bool {
-  if stored.size < 16 or not stored.starts_with("tiletex") or not (1 <= stored[7] <= 2) {
-    return false
-  }
-
-  width = Int(stored.load_le32(8))
-  height = Int(stored.load_le32(12))
-  width > 0 and height > 0 and stored.size == stored_size(width, height, stored[7] == 2)
-}
-
-spec fn stored_size(width: Side, height: Side, has_levels: Bool) -> Int {
-  smaller = if has_levels { smaller_bytes(width, height) } else { 0 }
-  16 + 8 * width.ceil_div(4) * height.ceil_div(4) + smaller
-}
-
 // Returns a level as a map of its own, whose levels are that one and those after it. It borrows the
 // same bytes.
 pub inline fn Texture.level(self, number: Int) -> Texture {
@@ -319,96 +303,13 @@ pub fn Texture.decode(self) -> Image {
 
   claim never panics
 
-  var pixels = List.filled(@width * @height, image.black)
-  band_size = tile_side * @width
-  pixels.parallel_chunks(band_size, (offset, edit band) => {
-    invariant every y in 0..@height {
-      every x in 0..@width {
-        if y / 4 * band_size < offset { pixels[y * @width + x] == @stored_colour(x, y) }
-      }
-    }
-
-    @decode_band(edit band, offset / band_size)
-  })
-
-  Image { width: @width, height: @height, pixels }
-}
-
-// A band is the lines of pixels that one row of tiles holds.
-fn Texture.decode_band(self, edit band: [Colour], row: Int) {
-  require 0 <= row < tiles_along(@height),
-    band.size == min(tile_side, @height - row * tile_side) * @width
-  claim @is_decoded(band, row, @width)
-
-  rows = min(tile_side, @height - row * tile_side)
-  tiles = @tiles.chunk(row, row_bytes(@width))
-  strip_count = if rows == tile_side { @width / strip_width } else { 0 }
-  for number in 0..strip_count {
-    invariant @is_decoded(band, row, 64 * number)
-
-    spec before = band
-    stored = tiles.chunk(number, lanes * tile_bytes)
-    decode_strip(stored, edit band[number * strip_width..], @width)
-    prove every down in 0..4 {
-      every x in 0..64 * number { band[down * @width + x] == before[down * @width + x] }
-    } by {
-      cases down
-    }
-
-    prove every down in 0..4 {
-      every x in 64 * number..64 * number + 64 {
-        band[down * @width + x] == @stored_colour(x, 4 * row + down)
-      }
-    } by {
-      prove band[down * @width + x] == strip_colour(stored, x - 64 * number, down)
-      prove stored.load_le64((x - 64 * number) / 4 * 8)
-        == @tiles.load_le64((row * tiles_along(@width) + x / 4) * 8)
-    }
-  }
-
-  for column in strip_count * lanes..tiles_along(@width) {
-    invariant @is_decoded(band, row, min(4 * column, @width))
-
-    left = column * tile_side
-    stored = @tile_at(column, row)
-    palette = stored.endpoints.palette()
-    for down in 0..rows {
-      invariant every line in 0..rows {
-        every x in 0..min(left + if line < down { 4 } else { 0 }, @width) {
-          band[line * @width + x] == @stored_colour(x, 4 * row + line)
-        }
-      }
-
-      for across in 0..min(tile_side, @width - left) {
-        invariant every line in 0..rows {
-          every x in 0..min(
-            left + if line < down { 4 } else if line == down { across } else { 0 },
-            @width,
-          ) {
-            band[line * @width + x] == @stored_colour(x, 4 * row + line)
-          }
-        }
-
-        prove palette[stored.index(down * tile_side + across)]
-          == @stored_colour(left + across, 4 * row + down)
-        band[down * @width + left + across] = palette[stored.index(down * tile_side + across)]
-      }
-    }
-  }
-}
-
-// Whether each of a band's lines is right, up to a column.
-spec fn Texture.is_decoded(self, band: [Colour], row: Int, columns: Int) -> Bool {
-  rows = min(4, @height - 4 * row)
-  0 <= row and columns <= @width and band.size == rows * @width and every down in 0..rows {
-    every x in 0..columns { band[down * @width + x] == @stored_colour(x, 4 * row + down) }
-  }
+  Image { width: @width, height: @height, pixels: decode_tiles(@tiles, @width, @height) }
 }
 
 spec fn Texture.stored_colour(self, x: Int, y: Int) -> Colour {
   require 0 <= x < @width, 0 <= y < @height
 
-  @tile_at(x / 4, y / 4).colour(y % 4 * 4 + x % 4)
+  format.stored_colour(@tiles, @width, x, y)
 }
 
 inline fn Texture.word_at(self, x: Int, y: Int) -> u64 {
@@ -432,9 +333,3 @@ inline fn Texture.tile_offset(self, x: Int, y: Int) -> Int {
 }
 
 inline fn slot_of(x: Int, y: Int) -> Slot { (y & 3) * tile_side + (x & 3) }
-
-inline fn Texture.tile_at(self, column: Int, row: Int) -> Tile {
-  require 0 <= column < tiles_along(@width), 0 <= row < tiles_along(@height)
-
-  Tile.from_word(@tiles.load_le64((row * tiles_along(@width) + column) * tile_bytes))
-}
