@@ -73,6 +73,14 @@ pub proof fn refitting_adds_no_error_to_a_level(
   prove number / image.width.ceil_div(4) == row and number % image.width.ceil_div(4) == column
   prove is_block_at(pixels, whole.width, whole.height, column, row, (x, y) => whole.at(x, y))
   prove is_no_worse_than_guess(pixels, Tile.from_word(word))
+  prove every slot in 0..16 {
+    (x, y) = (4 * column + slot % 4, 4 * row + slot / 4)
+    if x < map.width and y < map.height { map.pixel(x, y) == Tile.from_word(word).colour(slot) }
+  } by {
+    prove (4 * column + slot % 4) / 4 == column and (4 * row + slot / 4) / 4 == row
+    prove (4 * row + slot / 4) / 4 * map.width.ceil_div(4) + (4 * column + slot % 4) / 4 == number
+  }
+
   error_is_read_back(image, map, Tile.from_word(word), column, row)
 }
 

@@ -1,7 +1,10 @@
 // A fixed-rate texture codec, at 4 bits a pixel, whose maps are sampled while they're compressed.
+// This file has the public calls, and codec/ has what they're made of.
 // The format is described at the top of codec/header.stet and codec/tile.stet.
 
 pub module
+
+part codec/texture
 
 import ./codec/address { Ruler, full_weight, weight_bits }
 import ./codec/bands { encode_levels, holds_level, rows_per_step }
@@ -19,7 +22,7 @@ import ./codec/levels {
   row_bytes, smaller_bytes, smaller_levels, tiles_along,
 }
 import ./codec/lookup
-import ./codec/picture { Picture, picture_in }
+import ./codec/picture { Picture, image_gives_its_pixels, picture_in }
 import ./codec/refit { is_no_worse_than_guess }
 import ./codec/tile { Slot, Tile, tile_bytes, tile_side }
 
@@ -54,20 +57,7 @@ pub fn encode(source: Image, with_levels: Bool = false) -> List<u8> {
 
   claim never panics
 
-  prove picture_in(source).is_given_by(source.width, source.height, (x, y) => source.pixel(x, y))
-  prove every row in 0..source.height.ceil_div(4) {
-    every column in 0..source.width.ceil_div(4) {
-      is_block_at(
-        block_in(source, column, row),
-        source.width,
-        source.height,
-        column,
-        row,
-        (x, y) => source.pixel(x, y),
-      )
-    }
-  }
-
+  proof image_gives_its_pixels(source)
   encode_by(source.width, source.height, (x, y) => source.pixel(x, y), with_levels)
 }
 
@@ -150,22 +140,6 @@ pub inline fn open(stored: [u8]) -> Texture fails Malformed {
   Texture { ..map, level_count: head.level_count() }
 }
 
-// The level that `all_tiles` starts with, as a map without levels. Its callers fill in the count,
-// since that would take a `proved require` here, which an importer's `must not panic` can't use.
-inline fn first_level(width: Side, height: Side, all_tiles: [u8]) -> Texture {
-  require all_tiles.size >= level_tiles(width, height) * tile_bytes
-
-  Texture {
-    width,
-    height,
-    level_count: 1,
-    tiles: all_tiles[..level_bytes(width, height)],
-    all_tiles,
-    columns: Ruler(width),
-    rows: Ruler(height),
-  }
-}
-
 // Returns a level as a map of its own, whose levels are that one and those after it. It borrows the
 // same bytes.
 pub inline fn Texture.level(self, number: Int) -> Texture {
@@ -181,13 +155,6 @@ pub inline fn Texture.level(self, number: Int) -> Texture {
   var level = self
   for _ in 0..number { level = level.next_level() }
   level
-}
-
-inline fn Texture.next_level(self) -> Texture {
-  require @level_count > 1
-
-  next = first_level(next_width(@width), next_height(@height), @all_tiles[@tiles.size..])
-  Texture { ..next, level_count: @level_count - 1 }
 }
 
 // Returns one pixel, counted from the top left. It reads one tile, and blends one colour.
@@ -215,11 +182,6 @@ pub inline fn Texture.nearest(self, u: F64, v: F64) -> Colour {
   @pixel(x, y)
 }
 
-// The plain way, which also handles the far edges.
-fn Texture.nearest_anywhere(self, u: F64, v: F64) -> Colour {
-  @pixel(address.column_at(u, @width), address.row_at(v, @height))
-}
-
 // Mixes the four pixels whose centres surround a point, even across the seam. u and v are as for
 // `nearest`.
 pub simd fn Texture.bilinear(self, u: F64, v: F64) -> Colour {
@@ -230,34 +192,8 @@ pub simd fn Texture.bilinear(self, u: F64, v: F64) -> Colour {
 
   across = @columns.offset(address.fraction(u)) else return @bilinear_anywhere(u, v)
   down = @rows.offset(v) else return @bilinear_anywhere(u, v)
-  (x, y) = (across >> weight_bits, down >> weight_bits)
-  @prefetch_below(x, y)
-  words = [@word_at(x, y), @word_at(x + 1, y), @word_at(x, y + 1), @word_at(x + 1, y + 1)]
-  proof address.ruler_agrees(@width, address.fraction(u))
-  proof address.ruler_agrees(@height, v)
-  prove corner_mix.corner_colours(words, slot_of(x, y)) == [
-    @stored_colour(x, y),
-    @stored_colour(x + 1, y),
-    @stored_colour(x, y + 1),
-    @stored_colour(x + 1, y + 1),
-  ]
-  corner_mix.mix_tiles(words, slot_of(x, y), across & (full_weight - 1), down & (full_weight - 1))
-}
-
-// The plain way, which also handles the seam and the poles.
-fn Texture.bilinear_anywhere(self, u: F64, v: F64) -> Colour {
-  require u.is_finite(), v.is_finite()
-
-  columns = address.columns_around(u, @width)
-  rows = address.rows_around(v, @height)
-  corners = [
-    @pixel(columns.first, rows.first),
-    @pixel(columns.second, rows.first),
-    @pixel(columns.first, rows.second),
-    @pixel(columns.second, rows.second),
-  ]
-
-  corner_mix.mix_colours(corners, columns.weight, rows.weight)
+  proof both_ways_mix_alike(self, u, v, across, down)
+  @bilinear_inside(across, down)
 }
 
 // Like `bilinear`, for a screen pixel that spans `footprint` of level 0's pixels. It mixes the two
@@ -305,31 +241,3 @@ pub fn Texture.decode(self) -> Image {
 
   Image { width: @width, height: @height, pixels: decode_tiles(@tiles, @width, @height) }
 }
-
-spec fn Texture.stored_colour(self, x: Int, y: Int) -> Colour {
-  require 0 <= x < @width, 0 <= y < @height
-
-  format.stored_colour(@tiles, @width, x, y)
-}
-
-inline fn Texture.word_at(self, x: Int, y: Int) -> u64 {
-  require 0 <= x < @width, 0 <= y < @height
-
-  @tiles.load_le64(@tile_offset(x, y))
-}
-
-// A renderer usually works down the map, so it soon needs the tiles a few rows below this pixel.
-inline fn Texture.prefetch_below(self, x: Int, y: Int) {
-  require 0 <= x < @width, 0 <= y < @height
-
-  @tiles.prefetch(@tile_offset(x, y) + 3 * row_bytes(@width))
-}
-
-// Where a pixel's tile is. A division by tile_side would spend several instructions on the sign.
-inline fn Texture.tile_offset(self, x: Int, y: Int) -> Int {
-  require 0 <= x < @width, 0 <= y < @height
-
-  ((y >> 2) * tiles_along(@width) + (x >> 2)) * tile_bytes
-}
-
-inline fn slot_of(x: Int, y: Int) -> Slot { (y & 3) * tile_side + (x & 3) }

@@ -1,7 +1,7 @@
 // A level's whole uncompressed image, which proofs describe and the encoder never holds.
 
-import ./block { pixel_or_black }
-import ./encoding { is_fitted }
+import ./block { block_in, pixel_or_black }
+import ./encoding { is_block_at, is_fitted }
 import ./image { Colour, Image, Side, black, max_pixels }
 import ./levels { tiles_along }
 
@@ -77,4 +77,21 @@ pub spec fn Picture.is_tile(self, word: u64, number: Int) -> Bool {
 
   across = tiles_along(@width)
   is_fitted(word, @width, @height, number % across, number / across, (x, y) => @at(x, y))
+}
+
+// An image and the function that reads it have the same pixels, as a whole and in each tile.
+pub proof fn image_gives_its_pixels(source: Image) {
+  claim picture_in(source).is_given_by(source.width, source.height, (x, y) => source.pixel(x, y))
+  claim every row in 0..source.height.ceil_div(4) {
+    every column in 0..source.width.ceil_div(4) {
+      is_block_at(
+        block_in(source, column, row),
+        source.width,
+        source.height,
+        column,
+        row,
+        (x, y) => source.pixel(x, y),
+      )
+    }
+  }
 }
