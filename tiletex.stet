@@ -110,9 +110,12 @@ pub type Texture {
   columns: Ruler,
   rows: Ruler,
 }
+  // These keep a read in bounds. As claims, they'd leave guards in the samplers.
   where tiles.size == level_tiles(width, height) * tile_bytes,
     columns.inner <= (width - 1) * full_weight,
     rows.inner <= (height - 1) * full_weight
+  // Only proofs need these, and a claim never runs. In the `where`, they'd be tested by each `open`
+  // and `level`, which would compare a whole level's bytes. The last also calls spec functions.
   claim @columns == Ruler(@width) and @rows == Ruler(@height)
   claim @tiles.size <= @all_tiles.size and @tiles == @all_tiles[..@tiles.size]
   claim if @level_count > 1 {

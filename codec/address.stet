@@ -97,6 +97,8 @@ pub inline fn rows_around(v: F64, height: Side) -> Neighbours {
 pub type Ruler { length: F64, pub readonly inner: Int }
 
 pub fn Ruler.new(side: Side) -> Ruler {
+  // This is here so that an importer that must not panic can be released. Without it, Texture's
+  // `where` keeps a guard, which the importer could only rule out by seeing past these floats.
   claim result.inner <= (side - 1) * full_weight
 
   Ruler {
@@ -140,7 +142,9 @@ pub inline fn fraction(u: F64) -> F64 {
   u - u.floor()
 }
 
-// One pole never bleeds into the other: no point reads further than one row past the equator.
+// No point reads further than one row past the equator. That's only about which rows are read. In a
+// level at most 4 high, the poles' rows share tiles, so one can still tint the other (rule 6 in
+// NOTES.md).
 pub proof fn poles_stay_apart(v: F64, height: Side) {
   claim if v <= 0.5 {
     max(row_at(v, height), rows_around(v, height).second) <= (height + 1) / 2

@@ -23,7 +23,7 @@ pub inline fn level_bytes(width: Side, height: Side) -> Int {
 
 pub inline fn next_width(width: Side) -> Side { max(width >> 1, 1) }
 
-// A map that has two rows keeps them, so that its poles stay apart.
+// A map that has two rows keeps them, so that each pole has a row of its own.
 pub inline fn next_height(height: Side) -> Side { max(height >> 1, min(height, 2)) }
 
 pub fn count_levels(width: Side, height: Side) -> LevelCount {

@@ -87,6 +87,8 @@ inline fn Texture.tile_offset(self, x: Int, y: Int) -> Int {
 
 inline fn slot_of(x: Int, y: Int) -> Slot { (y & 3) * tile_side + (x & 3) }
 
+// The rest is for proofs.
+
 spec fn Texture.stored_colour(self, x: Int, y: Int) -> Colour {
   require 0 <= x < @width, 0 <= y < @height
 
