@@ -64,12 +64,10 @@ pub proof fn refitting_adds_no_error_to_a_level(
   word = stored.load_le64(16 + start + 8 * number)
   prove map.width == image.width and map.height == image.height
   prove holds_level(stored[16..], picture_in(source), level)
-  prove number < whole.tile_count()
   prove whole.is_tile(
     stored[16..][start..start + 8 * whole.tile_count()].load_le64(8 * number),
     number,
   )
-  prove whole.is_tile(word, number)
   prove number / image.width.ceil_div(4) == row and number % image.width.ceil_div(4) == column
   prove is_block_at(pixels, whole.width, whole.height, column, row, (x, y) => whole.at(x, y))
   prove is_no_worse_than_guess(pixels, Tile.from_word(word))

@@ -130,8 +130,5 @@ proof fn row_reads_as_a_map(tiles: [u8], width: Side, row: Size) {
     every x in 0..width {
       stored_colour(tiles, width, x, y) == stored_colour(alone, width, x, y - 4 * row)
     }
-  } by {
-    prove y / 4 == row and (y - 4 * row) / 4 == 0
-    prove alone.load_le64(x / 4 * 8) == tiles.load_le64((row * width.ceil_div(4) + x / 4) * 8)
   }
 }

@@ -115,12 +115,11 @@ proof fn both_ways_mix_alike(map: Texture, u: F64, v: F64, across: Int, down: In
   claim map.bilinear_anywhere(u, v)
     == corner_mix.mix_colours(map.stored_corners(x, y), across & 255, down & 255)
 
+  // Both rulers answered, so the plain way finds the same neighbours, with no seam or pole between.
   address.ruler_agrees(map.width, address.fraction(u))
   address.ruler_agrees(map.height, v)
   prove address.columns_around(u, map.width)
     == address.Neighbours { first: x, second: x + 1, weight: across & 255 }
   prove address.rows_around(v, map.height)
     == address.Neighbours { first: y, second: y + 1, weight: down & 255 }
-  prove [map.pixel(x, y), map.pixel(x + 1, y), map.pixel(x, y + 1), map.pixel(x + 1, y + 1)]
-    == map.stored_corners(x, y)
 }
