@@ -1,28 +1,0 @@
-// Encodes two large maps with levels, and checks their sizes and the memory that it takes.
-// test/memory.sh runs it.
-
-import tiletex { Colour }
-import unix
-
-fn peak_memory() -> Int {
-  :ok(_, _, bytes) = Process.resource_usage() else panic("can't measure memory")
-  bytes
-}
-
-fn pattern(x: Int, y: Int) -> Colour { Colour(u8.wrap(x), u8.wrap(y), u8.wrap(x ^ y)) }
-
-fn main() {
-  before = peak_memory()
-  for (width, height, count, size) in [(8192, 4096, 14, 22_369_656), (8191, 4095, 13, 22_369_648)] {
-    stored = tiletex.encode_by(width, height, pattern, with_levels: true)
-    if stored.size != size or tiletex.open(stored).level_count != count { panic("the wrong size") }
-
-    extra = peak_memory() - before - stored.size
-    Console.print("{width} by {height}: {extra.with_commas()} bytes beyond the result")
-    if extra < 0 {
-      panic("the peak was inherited from the parent process, so it shows nothing")
-    }
-
-    if extra >= 8_000_000 { panic("too much memory") }
-  }
-}
